@@ -87,3 +87,17 @@ pub fn cells(width: Width) -> List<Cell> {
 
   all
 }
+
+// Every edge of the grid, including the border's.
+pub fn edges(width: Width) -> List<Edge> {
+  var all = List<Edge>()
+  for cell in cells(width) {
+    all.extend([cell.edge(:north), cell.edge(:west)])
+    if cell.column == width - 1 { all.push(cell.edge(:east)) }
+    if cell.row == width - 1 { all.push(cell.edge(:south)) }
+  }
+
+  all
+}
+
+expect edges(3).size == 24 and Set.of(edges(3)).size == 24
