@@ -1,0 +1,58 @@
+// Moving about without going through the corn.
+import ./geometry { Point }
+import ./grid { Edge, Side }
+import ./plan { Plan }
+import ./vector { Vector }
+
+// How far someone keeps from the middle of a hedge, in cells.
+const clearance = 0.36
+
+// A step is short enough that it can't jump into a hedge or past a corner.
+pub const longest_step = 0.1
+
+// Slides along whatever is in the way. A negative distance goes backward.
+pub fn step(plan: Plan, from: Point, heading: F64, distance: F64) -> Point {
+  // Nobody goes through a hedge.
+  claim result.cell() == from.cell()
+    or any side: Side { plan.through(from.cell(), side) == result.cell() }
+
+  here = from.cell()
+  to = push_clear(plan, here, Vector.of_point(from) + Vector.along(heading) * distance).to_point()
+  if to.cell() == here or Side.all.any(side => plan.through(here, side) == to.cell()) {
+    to
+  } else {
+    from
+  }
+}
+
+// Corn stands at every corner, even one that has no hedges, and is rounded so that nobody snags.
+fn push_clear(plan: Plan, cell: grid.Cell, wanted: Vector) -> Vector {
+  var at = wanted
+  for side in Side.all {
+    overlap = clearance - room(at, cell, side)
+    if overlap > 0.0 and plan.is_hedge(cell.edge(side)) { at -= outward(side) * overlap }
+  }
+
+  for side in Side.all {
+    corner = Vector.of_corner(cell.ends(side).0)
+    away = at - corner
+    if 0.0 < away.length() < clearance { at = corner + away * (clearance / away.length()) }
+  }
+
+  at
+}
+
+pub fn outward(side: Side) -> Vector { Vector { x: F64(side.dx), y: F64(side.dy) } }
+
+// How far it is from a place in a cell to one of that cell's sides.
+pub fn room(at: Vector, cell: grid.Cell, side: Side) -> F64 {
+  0.5 - (at - Vector.middle_of(cell)).dot(outward(side))
+}
+
+// Whether a hedge on this edge would grow on top of someone who stands at `point`.
+pub fn stands_in(point: Point, edge: Edge) -> Bool {
+  here = point.cell()
+  Side.all.any(
+    side => here.edge(side) == edge and room(Vector.of_point(point), here, side) < clearance
+  )
+}
