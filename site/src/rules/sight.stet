@@ -98,3 +98,65 @@ fn Sight.cross(edit self, plan: Plan, cell: Cell, side: Side, wedge: Wedge) {
     @beams.push(Beam { wedge: narrowed, hedge: cell.edge(side) })
   }
 }
+
+// Changing only what's hidden can't uncover anything, or cover anything up.
+pub proof fn hidden_changes_stay_hidden(before: Plan, after: Plan, gaze: Gaze) {
+  require after.width == before.width
+  require every edge: Edge {
+    if can_see(before, gaze, edge) { after.is_hedge(edge) == before.is_hedge(edge) }
+  }
+
+  claim every edge: Edge { can_see(after, gaze, edge) == can_see(before, gaze, edge) }
+
+  (eye, start) = (gaze.eye, gaze.eye.cell())
+  prove every ray: Ray {
+    every edge: Edge {
+      every gaps: Int {
+        if is_between(ray, gaze.wedge) {
+          meets(after, eye, ray, start, edge, gaps) == meets(before, eye, ray, start, edge, gaps)
+        }
+      }
+    }
+  } by {
+    ray_goes_the_same_way(before, after, eye, ray, start, gaps)
+  }
+}
+
+proof fn ray_goes_the_same_way(
+  before: Plan,
+  after: Plan,
+  eye: Point,
+  ray: Ray,
+  cell: Cell,
+  gaps: Int,
+) {
+  require after.width == before.width
+  require every edge: Edge {
+    if meets(before, eye, ray, cell, edge, gaps) { after.is_hedge(edge) == before.is_hedge(edge) }
+  }
+
+  claim every edge: Edge {
+    meets(after, eye, ray, cell, edge, gaps) == meets(before, eye, ray, cell, edge, gaps)
+  }
+
+  if gaps <= 0 { return }
+  prove every side: Side {
+    if leaves_by(eye, ray, cell, side) {
+      meets(before, eye, ray, cell, cell.edge(side), gaps)
+        and after.through(cell, side) == before.through(cell, side)
+    }
+  }
+
+  prove every side: Side {
+    every next: Cell {
+      if leaves_by(eye, ray, cell, side) and before.through(cell, side) == next {
+        every edge: Edge {
+          meets(after, eye, ray, next, edge, gaps - 1)
+            == meets(before, eye, ray, next, edge, gaps - 1)
+        }
+      }
+    }
+  } by {
+    ray_goes_the_same_way(before, after, eye, ray, next, gaps - 1)
+  }
+}

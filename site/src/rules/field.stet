@@ -1,0 +1,164 @@
+// The maze, and everyone who's watching it. Only `Field.shift` can change a hedge.
+import math { tau }
+
+import ./geometry { Arrow, Point, Wedge }
+import ./grid { Edge }
+import ./maze { Maze, Shift, is_one_swap }
+import ./plan { Plan, can_walk }
+import ./sight { Gaze, can_see, look }
+import ./walking
+
+pub const scarecrow_count = 2
+
+// The player and her scarecrows see this many radians to each side, or about 100° in all.
+pub const half_view = 0.875
+
+// She can pick up a scarecrow that's within this many cells.
+const arms_reach = 0.85
+
+// A heading is in radians, clockwise from north.
+pub data Pose { at: Point, heading: F64 }
+
+pub fn Pose.gaze(self) -> Gaze {
+  (left, right) = (Arrow.along(@heading - half_view), Arrow.along(@heading + half_view))
+  Gaze { eye: @at, wedge: Wedge { left, right } }
+}
+
+// `scarecrows` has those that are posted. She carries the others, which see nothing.
+pub type Field {
+  pub readonly maze: Maze,
+  pub readonly player: Pose,
+  pub readonly scarecrows: List<Pose> = [],
+}
+  claim @scarecrows.size <= scarecrow_count
+  claim @maze.plan.has_cell(@player.at.cell())
+
+// She starts just inside the gate, with her back to it.
+pub fn Field.new(take planted: Maze) -> Field {
+  Field {
+    player: Pose { at: geometry.center(planted.plan.gate_cell()), heading: 0.0 },
+    maze: planted,
+  }
+}
+
+pub proof fn she_is_never_shut_in(field: Field) {
+  claim any steps: Int {
+    can_walk(field.maze.plan, field.player.at.cell(), field.maze.plan.gate_cell(), steps)
+  }
+}
+
+// Whether the player or a scarecrow can see any part of the edge, if the hedges stand as in `plan`.
+pub spec fn is_watched(field: Field, plan: Plan, edge: Edge) -> Bool {
+  is_watched_by(field.player, field.scarecrows, plan, edge)
+}
+
+spec fn is_watched_by(player: Pose, scarecrows: [Pose], plan: Plan, edge: Edge) -> Bool {
+  can_see(plan, player.gaze(), edge) or any pose in scarecrows { can_see(plan, pose.gaze(), edge) }
+}
+
+// No edge differs between the two plans that someone would see in either of them.
+pub spec fn looks_the_same(field: Field, before: Plan, after: Plan) -> Bool {
+  every edge: Edge {
+    if is_watched(field, before, edge) or is_watched(field, after, edge) {
+      after.is_hedge(edge) == before.is_hedge(edge)
+    }
+  }
+}
+
+pub fn Field.watched_edges(self) -> Set<Edge> {
+  claim every edge: Edge {
+    if is_watched(self, @maze.plan, edge) { result.has(edge) }
+  }
+
+  var edges = look(@maze.plan, @player.gaze()).edges
+  for at, pose in @scarecrows {
+    invariant every edge: Edge {
+      if is_watched_by(@player, @scarecrows[..at], @maze.plan, edge) { edges.has(edge) }
+    }
+
+    edges = edges.union(look(@maze.plan, pose.gaze()).edges)
+  }
+
+  edges
+}
+
+fn Field.is_stood_in(self, edge: Edge) -> Bool {
+  walking.stands_in(@player.at, edge) or @scarecrows.any(pose => walking.stands_in(pose.at, edge))
+}
+
+// Makes the shift if the rules allow it, and returns whether it did.
+pub fn Field.shift(edit self, shift: Shift) -> Bool {
+  claim if result {
+    is_one_swap(old @maze.plan, @maze.plan, shift)
+  } else {
+    identical(@maze, old @maze)
+  }
+
+  claim looks_the_same(self, old @maze.plan, @maze.plan)
+  claim identical(@player, old @player) and identical(@scarecrows, old @scarecrows)
+
+  watched = @watched_edges()
+  if watched.has(shift.opened) or watched.has(shift.closed) or @is_stood_in(shift.closed) {
+    return false
+  }
+
+  shifted = @maze.shifted(shift) else return false
+  proof sight.hidden_changes_stay_hidden(@maze.plan, shifted.plan, @player.gaze())
+  prove every pose in @scarecrows {
+    every edge: Edge {
+      can_see(shifted.plan, pose.gaze(), edge) == can_see(@maze.plan, pose.gaze(), edge)
+    }
+  } by {
+    sight.hidden_changes_stay_hidden(@maze.plan, shifted.plan, pose.gaze())
+  }
+
+  @maze = shifted
+  true
+}
+
+pub fn Field.turn(edit self, angle: F64) {
+  @player.heading = (@player.heading + angle).floor_mod(tau)
+}
+
+pub fn Field.step(edit self, distance: F64) {
+  @player.at = walking.step(@maze.plan, @player.at, @player.heading, distance)
+}
+
+pub fn Field.carried(self) -> Int { scarecrow_count - @scarecrows.size }
+
+// Plants a scarecrow a little ahead of her, facing the way that she does.
+pub fn Field.post(edit self) -> Bool {
+  claim result == (old @carried() > 0)
+  claim identical(@maze, old @maze)
+
+  if @carried() == 0 { return false }
+  var pose = @player
+  for _ in 0..7 {
+    pose.at = walking.step(@maze.plan, pose.at, pose.heading, walking.longest_step)
+  }
+
+  @scarecrows.push(pose)
+  true
+}
+
+// The index of the nearest scarecrow that she can reach.
+pub fn Field.scarecrow_in_reach(self) -> Int? {
+  List
+    .filled_by(@scarecrows.size, index => index)
+    .filter(index => @can_reach(@scarecrows[index].at))
+    .min_by(index => @scarecrows[index].at.distance_to(@player.at))
+}
+
+// Her arm goes round a corner, but not through a hedge.
+fn Field.can_reach(self, point: Point) -> Bool {
+  here = @player.at.cell()
+  point.distance_to(@player.at) <= arms_reach
+    and @maze.plan.distances(here).get(point.cell()) == here.steps_to(point.cell())
+}
+
+pub fn Field.pick_up(edit self) -> Bool {
+  claim identical(@maze, old @maze)
+
+  _ = @scarecrows.remove(@scarecrow_in_reach() else return false)
+  true
+}

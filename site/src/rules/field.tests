@@ -1,0 +1,77 @@
+import math { pi }
+
+import ./sketches { cell, small_maze }
+
+// This opens the dead end that she starts by facing, and closes a gap that's round the corner.
+const through_dead_end = Shift { opened: cell(1, 1).edge(:north), closed: cell(0, 1).edge(:north) }
+
+fn Field.walk(edit self, tenths: Int) {
+  for _ in 0..tenths.abs() {
+    @step(if tenths < 0 { -0.1 } else { 0.1 })
+  }
+}
+
+test "a dead end holds while she faces it, and can open once she turns her back" {
+  var field = Field(small_maze())
+  expect not field.shift(through_dead_end)
+  field.turn(pi)
+  expect field.shift(through_dead_end)
+  field.walk(-30)
+  expect field.player.at.cell() == cell(1, 0)
+}
+
+test "a gap that she can see doesn't close, even if the hedge that would open is hidden" {
+  shift = Shift { opened: cell(1, 1).edge(:north), closed: cell(1, 2).edge(:west) }
+  var field = Field(small_maze())
+  field.turn(-pi / 2.0)
+  expect not field.shift(shift)
+  field.turn(pi)
+  expect field.shift(shift)
+}
+
+test "either scarecrow holds what it faces, until it's picked up" {
+  var field = Field(small_maze())
+  if each(false, true) {
+    field.turn(pi)
+    expect field.post()
+    field.turn(pi)
+  }
+
+  expect field.post()
+  field.turn(pi)
+  expect not field.shift(through_dead_end)
+  field.walk(-5)
+  expect field.pick_up()
+  expect field.shift(through_dead_end)
+}
+
+test "a hedge doesn't grow where she's standing" {
+  shift = Shift { opened: cell(1, 1).edge(:north), closed: cell(1, 1).edge(:south) }
+  var field = Field(small_maze())
+  field.turn(pi)
+  field.walk(-4)
+  expect not field.shift(shift)
+  field.walk(4)
+  expect field.shift(shift)
+}
+
+test "she has two scarecrows, and no more" {
+  var field = Field(small_maze())
+  expect [field.pick_up(), field.post(), field.post(), field.post()] == [false, true, true, false]
+  expect [field.pick_up(), field.pick_up(), field.pick_up()] == [true, true, false]
+  expect field.carried() == 2
+}
+
+test "she can't reach a scarecrow through a hedge" {
+  var field = Field(small_maze())
+  field.walk(10)
+  field.turn(-pi / 2.0)
+  expect field.post()
+  for turn in [-pi / 2.0, pi / 2.0, pi / 2.0, pi / 2.0] {
+    field.turn(turn)
+    field.walk(10)
+  }
+
+  expect field.player.at.distance_to(field.scarecrows[0].at) < arms_reach
+  expect not field.pick_up()
+}
