@@ -113,3 +113,14 @@ pub fn Plan.is_connected(self) -> Bool {
 
   grid.cells(@width).all(cell => found.has(cell))
 }
+
+// The first step toward the goal that `distances` were measured from, or none at the goal.
+pub fn Plan.step_nearer(self, distances: Map<Cell, Int>, from: Cell) -> (Side, Cell)? {
+  distance = try distances.get(from)
+  for side in Side.all {
+    next = @through(from, side) else continue
+    if distances.get(next) == distance - 1 { return (side, next) }
+  }
+
+  none
+}
