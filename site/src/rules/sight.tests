@@ -31,7 +31,7 @@ test "a sliver of a hedge counts, and one unit farther it's hidden" {
 }
 
 // A plain ray caster in floats, which shares no geometry with `look`.
-fn edges_along(layout: Plan, eye: Point, dx: F64, dy: F64) -> List<Edge> {
+pub fn edges_along(layout: Plan, eye: Point, dx: F64, dy: F64) -> List<Edge> {
   (x, y) = ((F64(eye.x) + 0.5) / F64(cell_size), (F64(eye.y) + 0.5) / F64(cell_size))
   var here = eye.cell(), met = List<Edge>()
   loop {

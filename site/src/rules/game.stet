@@ -1,0 +1,141 @@
+// One walk through the maze, from the gate to the three lanterns and back.
+import math { pi }
+import random { Rng }
+
+import ./field { Field, looks_the_same }
+import ./geometry { center }
+import ./grid { Cell, Edge, Width }
+import ./maze { Shift, is_one_swap }
+import ./memory { Memory }
+import ./planting
+import ./restless
+import ./sight { look }
+import ./vector { Vector }
+import ./walking
+
+pub const lantern_count = 3
+
+// A slower frame counts as this long, so that she doesn't leap ahead after a stall.
+pub const longest_frame = 0.1
+
+// Distances are in cells, angles in radians and times in seconds.
+const forward_speed = 1.6
+const backward_speed = 1.25
+const turning_speed = 2.4
+const about_face_speed = 7.0
+const easing_time = 0.09
+const time_between_shifts = 1.0
+const lantern_reach = 0.5
+const gate_reach = 0.45
+
+// Both run from -1 to 1, where 1 is full speed ahead or to the right.
+pub data Steering { walk: F64 = 0.0, turn: F64 = 0.0 }
+pub Steering is vector
+
+// What happened in one frame. `surprises` are the edges that she's just found to have changed.
+pub data News { shift: Shift? = none, found_lantern: Bool = false, surprises: List<Edge> = [] }
+
+pub type Game {
+  pub readonly field: Field,
+  pub readonly lost_lanterns: List<Cell>,
+  pub readonly is_won: Bool = false,
+  pub readonly memory: Memory = Memory {},
+  pub readonly seconds: F64 = 0.0,
+  pub readonly walked: F64 = 0.0,
+  pub readonly noticed: Int = 0,
+  motion: Steering = Steering {},
+  about_face_left: F64 = 0.0,
+  next_shift_at: F64 = time_between_shifts,
+  rng: Rng,
+}
+  // The gate lets nobody out while a lantern is still lost.
+  claim if @is_won { @lost_lanterns.is_empty() }
+
+pub fn Game.new(width: Width, seed: Int) -> Game {
+  var rng = random.new(seed)
+  planted = planting.plant(width, edit rng)
+  lost_lanterns = planting.lantern_cells(width, edit rng)
+  Game { field: Field(planted), lost_lanterns, rng }
+}
+
+pub fn Game.lanterns_found(self) -> Int { lantern_count - @lost_lanterns.size }
+
+pub fn Game.post_scarecrow(edit self) -> Bool {
+  claim identical(@field.maze, old @field.maze)
+
+  @field.post()
+}
+
+pub fn Game.pick_up_scarecrow(edit self) -> Bool {
+  claim identical(@field.maze, old @field.maze)
+
+  @field.pick_up()
+}
+
+// Starts a quick half turn, unless she's already making one.
+pub fn Game.turn_around(edit self) {
+  if @about_face_left == 0.0 { @about_face_left = pi }
+}
+
+// Plays one frame. The corn moves last, so it's judged by the very view that's about to be drawn.
+pub fn Game.advance(edit self, steering: Steering, elapsed: F64) -> News {
+  claim looks_the_same(@field, old @field.maze.plan, @field.maze.plan)
+  claim match result.shift {
+    some(shift) => is_one_swap(old @field.maze.plan, @field.maze.plan, shift)
+    none => identical(@field.maze, old @field.maze)
+  }
+
+  if @is_won { return News {} }
+  time = elapsed.clamp(0.0, longest_frame)
+  @seconds += time
+  @move(steering, time)
+  found_lantern = @gather()
+  surprises = @look_about()
+  News { shift: @stir(), found_lantern, surprises }
+}
+
+fn Game.move(edit self, steering: Steering, time: F64) {
+  claim identical(@field.maze, old @field.maze)
+
+  @motion += (steering - @motion) * min(time / easing_time, 1.0)
+  whirl = min(@about_face_left, about_face_speed * time)
+  @about_face_left -= whirl
+  @field.turn(@motion.turn * turning_speed * time + whirl)
+
+  // Even in the longest frame, half of the way is shorter than `walking.longest_step`.
+  from = @field.player.at
+  speed = if @motion.walk < 0.0 { backward_speed } else { forward_speed }
+  @field.step(@motion.walk * speed * time / 2.0)
+  @field.step(@motion.walk * speed * time / 2.0)
+  @walked += from.distance_to(@field.player.at)
+}
+
+// Takes any lantern that's in reach, and returns whether there was one. With all three, she can
+// leave.
+fn Game.gather(edit self) -> Bool {
+  (at, lost) = (@field.player.at, @lost_lanterns.size)
+  @lost_lanterns.retain(cell => center(cell).distance_to(at) > lantern_reach)
+  @is_won = @lost_lanterns.is_empty() and @is_at_gate()
+  @lost_lanterns.size < lost
+}
+
+pub fn Game.is_at_gate(self) -> Bool {
+  at = @field.player.at
+  at.cell() == @field.maze.plan.gate_cell()
+    and walking.room(Vector.of_point(at), at.cell(), :south) < gate_reach
+}
+
+fn Game.look_about(edit self) -> List<Edge> {
+  seen = look(@field.maze.plan, @field.player.gaze()).edges
+  surprises = @memory.take_in(@field.maze.plan, seen, @seconds)
+  @noticed += surprises.size
+  surprises
+}
+
+fn Game.stir(edit self) -> Shift? {
+  if @seconds < @next_shift_at { return none }
+  @next_shift_at = @seconds + time_between_shifts * (0.5 + @rng.float())
+  shift =
+    try restless.propose(@field.maze.plan, @field.watched_edges(), @memory, @seconds, edit @rng)
+  if @field.shift(shift) { shift } else { none }
+}

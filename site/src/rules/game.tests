@@ -1,0 +1,64 @@
+import ./autopilot
+import ./sight
+
+fn Game.play(edit self, steering: Steering, frames: Int) {
+  for _ in 0..frames { _ = @advance(steering, 0.1) }
+}
+
+test "someone who goes only by what she's seen can win" {
+  var state = Game(each(5, 7, 11), each(1, 2, 3))
+  while not state.is_won and state.seconds < 900.0 { state.play(autopilot.steer(state), 1) }
+  expect state.is_won and state.lanterns_found() == 3
+  expect state.field.player.at.cell() == state.field.maze.plan.gate_cell()
+
+  won = state
+  state.play(Steering { walk: 1.0, turn: 1.0 }, 30)
+  expect state.seconds == won.seconds and state.field == won.field
+}
+
+test "the gate stays shut while the lanterns are lost" {
+  var state = Game(5, 1)
+  state.play(Steering { walk: -1.0 }, 10)
+  expect state.is_at_gate() and not state.is_won
+}
+
+test "turning around is half a turn, even if it's asked for twice" {
+  var state = Game(5, 1)
+  state.turn_around()
+  state.play(Steering {}, 1)
+  state.turn_around()
+  state.play(Steering {}, 10)
+  expect state.field.player.heading.is_near(pi, 1e-9)
+}
+
+test "a long stall counts as one short frame" {
+  var state = Game(5, 1)
+  _ = state.advance(Steering { walk: 1.0 }, 60.0)
+  expect state.seconds == 0.1 and state.walked.is_near(0.16, 0.001)
+}
+
+test "the corn moves about once a second, and never where a plain ray caster can see" {
+  seed = each(0..6)
+  var state = Game(7, seed), rng = random.new(seed), shifts = 0
+  while state.seconds < 30.0 and not state.is_won {
+    if rng.chance(0.02) { _ = state.post_scarecrow() }
+    if rng.chance(0.05) { _ = state.pick_up_scarecrow() }
+    before = state.field.maze.plan
+    _ = state.advance(autopilot.steer(state), 0.1)
+    after = state.field.maze.plan
+    changed = grid.edges(7).filter(edge => before.is_hedge(edge) != after.is_hedge(edge))
+    if changed.is_empty() { continue }
+
+    shifts += 1
+    expect changed.size == 2 and after.hedges.size == before.hedges.size
+    for pose in state.field.scarecrows + [state.field.player] {
+      for ray in -87..=87 {
+        angle = pose.heading + F64(ray) / 100.0
+        expect not sight.edges_along(before, pose.at, angle.sin(), -angle.cos())
+          .any(edge => changed.has(edge))
+      }
+    }
+  }
+
+  expect (F64(shifts) / state.seconds).is_near(1.0, 0.25)
+}
