@@ -17,6 +17,13 @@ pub type Run = east | south
 // The line between two cells. At any moment it's either a hedge or a gap.
 pub data Edge { start: Corner, run: Run }
 
+pub fn Edge.end(self) -> Corner {
+  match @run {
+    :east => Corner { ..@start, column: @start.column + 1 }
+    :south => Corner { ..@start, row: @start.row + 1 }
+  }
+}
+
 pub table Side | dx: Int | dy: Int {
   north        | 0       | -1
   east         | 1       | 0

@@ -27,3 +27,13 @@ pub fn Vector.to_point(self) -> Point { Point { x: to_coordinate(@x), y: to_coor
 fn to_coordinate(cells: F64) -> geometry.Coordinate {
   (cells * F64(cell_size)).round().to_int_clamped(0, grid.max_width * cell_size - 1)
 }
+
+pub fn ends_of(edge: Edge) -> (Vector, Vector) {
+  (Vector.of_corner(edge.start), Vector.of_corner(edge.end()))
+}
+
+// The point halfway along an edge.
+pub fn Vector.of_edge(edge: Edge) -> Vector {
+  (from, to) = ends_of(edge)
+  (from + to) / 2.0
+}
