@@ -1,0 +1,34 @@
+// The canvas that shows what she sees. Its frames drive the game.
+import browser
+
+import ./paint/scene
+import ./paint/stalks
+import ./session
+import ./surface { Budget }
+import ./words
+
+fn animate(canvas: HTMLCanvasElement) {
+  pen = canvas.get_context("2d", alpha: false) else return
+  shapes = stalks.grow_shapes()
+  var budget = Budget {}
+  var last_frame = await Window.next_frame()
+  loop {
+    size = surface.fit(pen, max_pixels: budget.pixels)
+    scene.draw(pen, size, shapes, session.current.field, session.current.seconds)
+
+    now = await Window.next_frame()
+    seconds = (now - last_frame) / 1000.0
+    last_frame = now
+    budget.note_frame(seconds)
+    session.advance(seconds)
+  }
+}
+
+pub view FirstPerson() {
+  <canvas
+    class="first-person"
+    role="img"
+    aria-label={words.surroundings(session.current.field)}
+    on.mount={await animate(element)}
+  ></canvas>
+}

@@ -1,0 +1,21 @@
+// Helpers for the page tests.
+import test_tabs { BrowserTab, css, open_blank_tab, wait }
+
+pub const picture = css(".first-person")
+
+// Starts on maze 3. From its gate, the way runs one cell north to a hedge, and then turns west.
+pub fn enter_maze() -> BrowserTab {
+  tab = open_blank_tab()
+  tab.resize(720, 480)
+  tab.set_frame_rate(20)
+  tab.visit("/?maze=3")
+  wait(100ms)
+  tab
+}
+
+pub fn hold(tab: BrowserTab, key: Str, time: Duration) {
+  tab.key_down(key)
+  wait(time)
+  tab.key_up(key)
+  wait(300ms)
+}
