@@ -14,7 +14,10 @@ fn animate(canvas: HTMLCanvasElement) {
   var last_frame = await Window.next_frame()
   loop {
     size = surface.fit(pen, max_pixels: budget.pixels)
-    scene.draw(pen, size, shapes, session.current.field, session.current.seconds)
+    scene.draw(
+      pen, size, shapes, session.current.field, session.current.lost_lanterns,
+      session.current.seconds,
+    )
 
     now = await Window.next_frame()
     seconds = (now - last_frame) / 1000.0

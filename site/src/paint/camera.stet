@@ -60,17 +60,24 @@ pub fn Camera.project_sky(self, heading: F64, elevation: F64) -> Vector? {
   Vector { x: @size.x / 2.0 + angle.tan() * @focal, y: @horizon - elevation * @focal / angle.cos() }
 }
 
-// Projects a shape that lies on the ground, cutting off any part that's behind the camera.
-pub fn Camera.project_ground(self, corners: [Vector]) -> List<Vector> {
+// Projects a flat shape, each of whose corners is a place and a height. Any part of it that's
+// behind the camera is cut off.
+pub fn Camera.project_shape(self, corners: [(Vector, F64)]) -> List<Vector> {
   var projected = List<Vector>()
-  for at, from in corners {
-    to = corners[(at + 1) % corners.size]
+  for at, (from, from_height) in corners {
+    (to, to_height) = corners[(at + 1) % corners.size]
     (from_depth, to_depth) = (@depth(from) - near, @depth(to) - near)
-    if from_depth >= 0.0 { projected.push(@project(from)) }
+    if from_depth >= 0.0 { projected.push(@project(from, height: from_height)) }
     if (from_depth >= 0.0) != (to_depth >= 0.0) {
-      projected.push(@project(from + (to - from) * (from_depth / (from_depth - to_depth))))
+      share = from_depth / (from_depth - to_depth)
+      height = from_height + (to_height - from_height) * share
+      projected.push(@project(from + (to - from) * share, height: height))
     }
   }
 
   projected
+}
+
+pub fn Camera.project_ground(self, corners: [Vector]) -> List<Vector> {
+  @project_shape(corners.map(place => (place, 0.0)))
 }

@@ -1,75 +1,68 @@
 // The first-person picture. It draws only the edges that `look` reports, which are the ones that
 // the rules hold still, so it has no way to show a hedge changing.
 import ../rules/field { Field }
+import ../rules/game { lantern_count }
 import ../rules/grid { Cell, Edge }
 import ../rules/sight { look }
 import ../rules/vector { Vector }
 import ./brush { Pen }
 import ./camera { Camera }
-import ./corn { Season, Stalk }
+import ./corn
+import ./figures { Figure }
+import ./gate
 import ./ground
+import ./lantern
 import ./sky
 import ./stage { Stage }
 import ./stalks { StalkShape }
+import ./scenery
 
-// Something that stands on the ground, and may hide what's behind it.
-type Figure = thicket(Edge, Season) | stalk(Stalk)
+pub fn draw(
+  pen: Pen,
+  size: Vector,
+  shapes: [StalkShape],
+  world: Field,
+  lost_lanterns: [Cell],
+  seconds: F64,
+) {
+  found = lantern_count - lost_lanterns.size
+  stage = Stage {
+    pen,
+    camera: Camera(world.player, size),
+    seconds,
+    lamps: lost_lanterns.map(cell => Vector.middle_of(cell)),
+    own_light: 0.7 + 0.2 * F64(found),
+  }
 
-// `cell` is the cell that the figure is seen in.
-data Placed { figure: Figure, cell: Cell, depth: F64 }
-
-pub fn draw(pen: Pen, size: Vector, shapes: [StalkShape], world: Field, seconds: F64) {
-  stage = Stage { pen, camera: Camera(world.player, size), seconds, lamps: [], own_light: 0.8 }
-  seen = look(world.maze.plan, world.player.gaze()).edges.keys()
   sky.draw(stage)
-  draw_ground(stage, world, seen)
+  for lamp in stage.lamps { lantern.draw_beacon(stage, lamp) }
+  if lost_lanterns.is_empty() {
+    lantern.draw_beacon(stage, Vector.of_edge(world.maze.plan.gate()))
+  }
 
-  // A line of sight gets one step farther from her cell with each cell that it enters. So a figure
-  // can only be hidden by one that's fewer steps away, or by a nearer one in its own cell.
-  here = world.player.at.cell()
-  var figures = place_corn(stage.camera, world, seen)
-  figures.sort_by(placed => (-here.steps_to(placed.cell), -placed.depth))
-  for placed in figures {
-    match placed.figure {
-      :thicket(edge, season) => corn.draw_thicket(stage, edge, season)
-      :stalk(stalk) => corn.draw_stalk(stage, shapes, stalk)
-    }
+  seen = look(world.maze.plan, world.player.gaze()).edges.keys()
+  draw_ground(stage, world, seen)
+  for figure in figures.back_to_front(stage, world, seen) {
+    draw_figure(stage, shapes, figure, found)
   }
 }
 
 fn draw_ground(stage: Stage, world: Field, seen: [Edge]) {
   ground.draw(stage)
-  for cell in Set.of(seen.map(edge => cell_before(edge, stage.camera))) {
-    ground.strew(stage, cell)
-  }
-
+  for lamp in stage.lamps { lantern.draw_pool_of_light(stage, lamp) }
+  for cell in figures.cells_before(seen, stage.camera) { ground.strew(stage, cell) }
   for edge in seen {
     if world.maze.plan.is_hedge(edge) { corn.draw_shadow(stage, edge) }
   }
 }
 
-fn place_corn(camera: Camera, world: Field, seen: [Edge]) -> List<Placed> {
-  var figures = List<Placed>()
-  for edge in seen.filter(it => world.maze.plan.is_hedge(it)) {
-    cell = cell_before(edge, camera)
-    figures.push(Placed { figure: :thicket(edge, :restless), cell, depth: F64.infinity() })
-    figures.append(place_stalks(camera, corn.hedge_stalks(edge, camera.at, :restless), cell))
+fn draw_figure(stage: Stage, shapes: [StalkShape], figure: Figure, lanterns_found: Int) {
+  match figure.kind {
+    :thicket(edge, season) => corn.draw_thicket(stage, edge, season)
+    :gate => gate.draw(stage, figure.place, lanterns_found)
+    :stalk(stalk) => corn.draw_stalk(stage, shapes, stalk)
+    :lantern => lantern.draw_lost(stage, figure.place)
+    :pumpkin => scenery.draw_pumpkin(stage, figure.cell, figure.place)
+    :firefly => scenery.draw_firefly(stage, figure.cell, figure.place)
   }
-
-  for corner in Set.of(seen.map(edge => edge.start) + seen.map(edge => edge.end())) {
-    place = Vector.of_corner(corner)
-    nearest_cell = (place + (camera.at - place) * 0.01).to_point().cell()
-    figures.append(place_stalks(camera, corn.corner_stalks(corner, :restless), nearest_cell))
-  }
-
-  figures
-}
-
-fn place_stalks(camera: Camera, clump: [Stalk], cell: Cell) -> List<Placed> {
-  clump.map(stalk => Placed { figure: :stalk(stalk), cell, depth: camera.depth(stalk.place) })
-}
-
-// The cell on the camera's side of an edge.
-fn cell_before(edge: Edge, camera: Camera) -> Cell {
-  (Vector.of_edge(edge) + corn.facing(edge, camera.at) * 0.5).to_point().cell()
 }

@@ -1,0 +1,24 @@
+import test_tabs { TestColor, wait }
+
+import ./visits { enter_maze, hold, picture }
+
+with test_tabs
+
+fn is_barn_red(pixel: TestColor) -> Bool { pixel.r > 100 and pixel.r > 2 * pixel.g }
+
+test "the moon is ahead at the start, and the red gate is behind" {
+  tab = enter_maze()
+  moon = tab.color_at(picture, 375.0, 100.0)
+  expect moon.r > 220 and moon.g > 180
+  expect not is_barn_red(tab.color_at(picture, 480.0, 180.0))
+
+  hold(tab, "left", 1300ms)
+  expect is_barn_red(tab.color_at(picture, 480.0, 180.0))
+}
+
+test "the picture follows the window's size" {
+  tab = enter_maze()
+  tab.resize(390, 700)
+  wait(100ms)
+  expect tab.attribute(picture, "width") == "390" and tab.attribute(picture, "height") == "700"
+}
