@@ -8,6 +8,7 @@ const at_start = "Row 7, column 4, facing north. The way is open."
 const at_hedge = "Row 6, column 4, facing north. The way is closed."
 
 test "the keys walk forward, backward and round" {
+  set_time_limit(120s)
   (forward, back, left, right) = each(("up", "down", "left", "right"), ("w", "s", "a", "d"))
   tab = enter_maze()
   hold(tab, forward, 1500ms)

@@ -11,3 +11,18 @@ pub fn surroundings(world: Field) -> Text {
   ahead = if world.maze.plan.is_hedge(here.edge(side)) { "closed" } else { "open" }
   "Row {here.row + 1}, column {here.column + 1}, facing {side.name}. The way is {ahead}."
 }
+
+pub fn goal(lanterns_lost: Int) -> Text {
+  match lanterns_lost {
+    0 => "Get back to the gate"
+    1 => "Find the last lantern"
+    else => "Find {lanterns_lost} lanterns"
+  }
+}
+
+pub fn clock(seconds: F64) -> Text {
+  whole = seconds.to_int_clamped()
+  "{whole / 60}:{(whole % 60).zero_pad(2)}"
+}
+
+expect [0.0, 59.9, 60.0, 3_725.0].map(clock) == ["0:00", "0:59", "1:00", "62:05"]

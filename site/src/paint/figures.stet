@@ -8,7 +8,14 @@ import ./gate
 import ./stage { Stage }
 import ./scenery
 
-pub type Kind = thicket(Edge, Season) | gate | stalk(Stalk) | lantern | pumpkin | firefly
+pub type Kind =
+  | thicket(Edge, Season)
+  | gate
+  | stalk(Stalk)
+  | scarecrow(heading: F64)
+  | lantern
+  | pumpkin
+  | firefly
 
 // `cell` is the cell that the figure is seen in.
 pub data Figure { kind: Kind, place: Vector, cell: Cell }
@@ -22,20 +29,28 @@ table layer(kind: Kind) -> Int {
 
 pub fn back_to_front(stage: Stage, world: Field, seen: [Edge]) -> List<Figure> {
   (camera, plan) = (stage.camera, world.maze.plan)
+  frozen = field.edges_seen_by(plan, world.scarecrows)
+  frozen_corners = corners_of(frozen)
+
   var all = List<Figure>()
-  for edge in seen {
-    if plan.is_hedge(edge) {
-      all.append(hedge(camera, edge, :restless, edge == plan.gate()))
-    }
+  for edge in seen.filter(it => plan.is_hedge(it)) {
+    all.append(hedge(camera, edge, season_of(frozen.has(edge)), edge == plan.gate()))
   }
 
-  for corner in corners_of(seen) { all.append(clump(camera, corner, :restless)) }
-  for cell in cells_before(seen, camera) { all.append(contents(stage, cell)) }
+  for corner in corners_of(seen) {
+    all.append(clump(camera, corner, season_of(frozen_corners.has(corner))))
+  }
+
+  for cell in cells_before(seen, camera) { all.append(contents(stage, world, cell)) }
 
   // A line of sight gets one step farther from her cell with each cell that it enters. So a figure
   // can only be hidden by one that's fewer steps away, or by a nearer one in its own cell.
   here = world.player.at.cell()
   all.sorted_by(it => (-here.steps_to(it.cell), layer(it.kind), -camera.depth(it.place)))
+}
+
+fn season_of(is_frozen: Bool) -> Season {
+  if is_frozen { :frozen } else { :restless }
 }
 
 fn hedge(camera: Camera, edge: Edge, season: Season, has_gate: Bool) -> List<Figure> {
@@ -60,13 +75,17 @@ fn stand(stalks: [Stalk], cell: Cell) -> List<Figure> {
   stalks.map(stalk => Figure { kind: :stalk(stalk), place: stalk.place, cell })
 }
 
-fn contents(stage: Stage, cell: Cell) -> List<Figure> {
+fn contents(stage: Stage, world: Field, cell: Cell) -> List<Figure> {
   middle = Vector.middle_of(cell)
   var found: List<Figure> = [
     Figure { kind: :firefly, place: scenery.firefly_in(cell, stage.seconds), cell },
   ]
   if scenery.pumpkin_in(cell) is some(place) { found.push(Figure { kind: :pumpkin, place, cell }) }
   if stage.lamps.has(middle) { found.push(Figure { kind: :lantern, place: middle, cell }) }
+  for pose in world.scarecrows.filter(it => it.at.cell() == cell) {
+    found.push(Figure { kind: :scarecrow(pose.heading), place: Vector.of_point(pose.at), cell })
+  }
+
   found
 }
 

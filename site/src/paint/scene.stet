@@ -12,6 +12,7 @@ import ./figures { Figure }
 import ./gate
 import ./ground
 import ./lantern
+import ./scarecrow
 import ./sky
 import ./stage { Stage }
 import ./stalks { StalkShape }
@@ -51,6 +52,7 @@ fn draw_ground(stage: Stage, world: Field, seen: [Edge]) {
   ground.draw(stage)
   for lamp in stage.lamps { lantern.draw_pool_of_light(stage, lamp) }
   for cell in figures.cells_before(seen, stage.camera) { ground.strew(stage, cell) }
+  scarecrow.draw_frost(stage, world)
   for edge in seen {
     if world.maze.plan.is_hedge(edge) { corn.draw_shadow(stage, edge) }
   }
@@ -61,6 +63,7 @@ fn draw_figure(stage: Stage, shapes: [StalkShape], figure: Figure, lanterns_foun
     :thicket(edge, season) => corn.draw_thicket(stage, edge, season)
     :gate => gate.draw(stage, figure.place, lanterns_found)
     :stalk(stalk) => corn.draw_stalk(stage, shapes, stalk)
+    :scarecrow(heading) => scarecrow.draw(stage, figure.place, heading)
     :lantern => lantern.draw_lost(stage, figure.place)
     :pumpkin => scenery.draw_pumpkin(stage, figure.cell, figure.place)
     :firefly => scenery.draw_firefly(stage, figure.cell, figure.place)

@@ -24,6 +24,11 @@ pub fn Pose.gaze(self) -> Gaze {
   Gaze { eye: @at, wedge: Wedge { left, right } }
 }
 
+// An edge is listed once for each of them that sees it.
+pub fn edges_seen_by(plan: Plan, watchers: [Pose]) -> List<Edge> {
+  watchers.flat_map(pose => look(plan, pose.gaze()).edges.keys())
+}
+
 // `scarecrows` has those that are posted. She carries the others, which see nothing.
 pub type Field {
   pub readonly maze: Maze,

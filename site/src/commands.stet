@@ -1,0 +1,36 @@
+// What she can do with one press of a key or a button.
+import widgets/shortcuts { Command }
+
+import ./session
+
+pub type Action = post | pick_up | turn_around
+
+pub const all: List<Command<Action>> = [
+  Command { id: Action.post, label: "Post scarecrow", keys: "space" },
+  Command { id: Action.pick_up, label: "Pick it up", keys: "f" },
+  Command { id: Action.turn_around, label: "Turn around", keys: "t" },
+]
+
+var listener = shortcuts.Listener()
+
+// A held key counts once, so that a long press of Space doesn't post both scarecrows.
+pub fn press(event: KeyEvent) {
+  if @listener.press(event, all) is some(chosen) and not event.repeat { run(chosen) }
+}
+
+pub fn run(chosen: Action) {
+  match chosen {
+    :post => session.post_scarecrow()
+    :pick_up => session.pick_up_scarecrow()
+    :turn_around => session.turn_around()
+  }
+}
+
+pub view ActionButton(does: Action, children: view(), ...button) {
+  command = all.first_where(it => it.id == does) else return
+  <button type="button" aria-label={command.label} on.click={run(does)} ...>
+    children()
+    <span class="label">{command.label}</span>
+    <shortcuts.KeyCaps keys={command.keys}/>
+  </button>
+}

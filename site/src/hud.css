@@ -1,0 +1,24 @@
+.hud { position: fixed; inset: 16px; pointer-events: none; user-select: none }
+.hud :global(button) { pointer-events: auto; touch-action: manipulation }
+.glyphs { display: flex; gap: 4px }
+
+.progress { position: absolute; display: flex; align-items: center; gap: 14px; padding: 10px 18px 10px 14px }
+.progress :global(.token) { height: 34px }
+.progress p { margin: 0; line-height: 1.3 }
+.progress [role=status] { font: 600 1.05rem/1.3 var(--font-heading) }
+.progress [role=timer] { color: var(--dim); font-variant-numeric: tabular-nums }
+
+.actions { position: absolute; inset: auto 0 0; display: flex; justify-content: center; gap: 10px }
+.actions :global(button) { gap: 10px; height: auto; padding: 12px 16px }
+
+@media (max-width: 640px) {
+  .hud { inset: 10px }
+  .progress { flex-direction: column; align-items: start; gap: 6px }
+  .progress :global(.token) { height: 26px }
+  .actions { gap: 6px }
+  .actions :global(button) { flex: 1; flex-direction: column; gap: 4px; padding: 10px 4px }
+}
+
+@media (max-width: 640px), (hover: none) {
+  .hud :global(kbd) { display: none }
+}

@@ -1,0 +1,50 @@
+// What's shown over the picture while she walks.
+import icons { Icon }
+
+import ./commands { ActionButton }
+import ./glyphs { LanternGlyph, ScarecrowGlyph }
+import ./rules/field { scarecrow_count }
+import ./rules/game { lantern_count }
+import ./session
+import ./words
+
+pub view Hud() {
+  <div class="hud">
+    <Progress/>
+    <Actions/>
+  </div>
+}
+
+view Progress() {
+  found = session.current.lanterns_found()
+
+  <div class="progress glass">
+    <div class="glyphs">
+      for lantern in 0..lantern_count { <LanternGlyph is_lit={lantern < found}/> }
+    </div>
+    <div>
+      <p role="status">{words.goal(lantern_count - found)}</p>
+      <p role="timer">{words.clock(session.current.seconds)}</p>
+    </div>
+  </div>
+}
+
+view Actions() {
+  carried = session.current.field.carried()
+
+  <div class="actions">
+    <ActionButton does={:post} class="glass" disabled={carried == 0}>
+      <span class="glyphs">
+        for scarecrow in 0..scarecrow_count { <ScarecrowGlyph is_carried={scarecrow < carried}/> }
+      </span>
+    </ActionButton>
+    <ActionButton
+      does={:pick_up}
+      class="glass"
+      disabled={session.current.field.scarecrow_in_reach() is none}
+    >
+      <Icon name={icons.hand}/>
+    </ActionButton>
+    <ActionButton does={:turn_around} class="glass"><Icon name={icons.rotate_cw}/></ActionButton>
+  </div>
+}

@@ -1,0 +1,56 @@
+import test_tabs { BrowserTab, css, role, wait }
+
+import ./visits { enter_maze, hold, picture }
+
+with test_tabs
+
+fn carried(tab: BrowserTab) -> Int { tab.count(css(".hud .scarecrow.on")) }
+
+test "the goal and the time are shown" {
+  tab = enter_maze()
+  wait(2200ms)
+  expect tab.is_visible("Find 3 lanterns") and tab.count(css(".lantern.on")) == 0
+  expect tab.texts(role(:timer)) == ["0:02"]
+}
+
+test "a scarecrow frosts the ground that it faces, until it's picked up" {
+  tab = enter_maze()
+  bare = tab.color_at(picture, 410.0, 380.0)
+  tab.click("Post scarecrow")
+  wait(100ms)
+  expect carried(tab) == 1 and tab.color_at(picture, 410.0, 380.0).b > bare.b + 50
+  tab.click("Pick it up")
+  wait(100ms)
+  expect carried(tab) == 2 and tab.color_at(picture, 410.0, 380.0) == bare
+}
+
+test "holding Space posts just one scarecrow, and a third is refused" {
+  tab = enter_maze()
+  tab.key_down("space")
+  tab.key_repeat("space")
+  tab.key_up("space")
+  expect carried(tab) == 1
+  tab.press("space")
+  tab.press("space")
+  expect carried(tab) == 0 and tab.is_disabled("Post scarecrow")
+  expect tab.has_text(css(".toasts"), "Both scarecrows are posted.")
+}
+
+test "after a click on another button, Space still posts a scarecrow and does nothing else" {
+  tab = enter_maze()
+  tab.click("Turn around")
+  wait(600ms)
+  tab.press("space")
+  wait(600ms)
+  expect carried(tab) == 1 and tab.name_of(picture).contains("facing south")
+}
+
+test "a scarecrow that's been left behind can't be picked up" {
+  tab = enter_maze()
+  hold(tab, "up", 500ms)
+  tab.press("space")
+  hold(tab, "down", 1s)
+  tab.press("f")
+  expect carried(tab) == 1 and tab.is_disabled("Pick it up")
+  expect tab.has_text(css(".toasts"), "no scarecrow within reach")
+}
