@@ -8,6 +8,11 @@
 .progress [role=status] { font: 600 1.05rem/1.3 var(--font-heading) }
 .progress [role=timer] { color: var(--dim); font-variant-numeric: tabular-nums }
 
+.corner { position: absolute; right: 0; display: flex; align-items: start; gap: 8px }
+.map { margin: 0; padding: 4px 4px 8px }
+.map canvas { display: block; width: clamp(120px, 25vmin, 260px); height: clamp(120px, 25vmin, 260px) }
+.map figcaption { margin: 0; color: var(--dim); font: italic .85rem var(--font-heading); text-align: center }
+
 .actions { position: absolute; inset: auto 0 0; display: flex; justify-content: center; gap: 10px }
 .actions :global(button) { gap: 10px; height: auto; padding: 12px 16px }
 

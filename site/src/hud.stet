@@ -1,16 +1,20 @@
 // What's shown over the picture while she walks.
+import browser
 import icons { Icon }
 
 import ./commands { ActionButton }
 import ./glyphs { LanternGlyph, ScarecrowGlyph }
+import ./paint/memory_map
 import ./rules/field { scarecrow_count }
 import ./rules/game { lantern_count }
 import ./session
+import ./surface
 import ./words
 
 pub view Hud() {
   <div class="hud">
     <Progress/>
+    <div class="corner"><MemoryMap/></div>
     <Actions/>
   </div>
 }
@@ -27,6 +31,21 @@ view Progress() {
       <p role="timer">{words.clock(session.current.seconds)}</p>
     </div>
   </div>
+}
+
+fn animate_map(canvas: HTMLCanvasElement) {
+  pen = canvas.get_context("2d") else return
+  loop {
+    memory_map.draw(pen, surface.fit(pen), session.current)
+    _ = await Window.next_frame()
+  }
+}
+
+view MemoryMap() {
+  <figure class="map glass">
+    <canvas role="img" aria-label="Map" on.mount={await animate_map(element)}></canvas>
+    <figcaption>"As you remember it"</figcaption>
+  </figure>
 }
 
 view Actions() {

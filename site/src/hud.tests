@@ -1,6 +1,7 @@
-import test_tabs { BrowserTab, css, role, wait }
+import test_tabs { BrowserTab, TestColor, css, role, wait }
 
-import ./visits { enter_maze, hold, picture }
+import ./rules/vector { Vector }
+import ./visits { color_on, enter_maze, hold, picture }
 
 with test_tabs
 
@@ -53,4 +54,31 @@ test "a scarecrow that's been left behind can't be picked up" {
   tab.press("f")
   expect carried(tab) == 1 and tab.is_disabled("Pick it up")
   expect tab.has_text(css(".toasts"), "no scarecrow within reach")
+}
+
+fn on_map(tab: BrowserTab, x: F64, y: F64) -> TestColor {
+  color_on(tab, css(".map canvas"), 7, Vector { x, y })
+}
+
+test "the map has the hedges that she's seen, and they fade once she looks away" {
+  set_time_limit(120s)
+  tab = enter_maze()
+  expect on_map(tab, 3.5, 5.0) == TestColor { r: 0xb9, g: 0xd0, b: 0x5c, a: 255 }
+
+  // The middle of the field has hedges, but she hasn't seen any of them.
+  for x in [2.0, 3.0, 4.0] {
+    expect on_map(tab, x, 2.5).a == 0 and on_map(tab, x + 0.5, 3.0).a == 0
+  }
+
+  tab.press("t")
+  wait(3s)
+  expect 215 < on_map(tab, 3.5, 5.0).a < 235
+}
+
+test "the map shows a scarecrow's hedges in frost" {
+  tab = enter_maze()
+  tab.press("space")
+  tab.press("t")
+  wait(1s)
+  expect on_map(tab, 3.5, 5.0) == TestColor { r: 0x9f, g: 0xe3, b: 0xff, a: 255 }
 }

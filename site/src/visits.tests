@@ -1,5 +1,8 @@
 // Helpers for the page tests.
-import test_tabs { BrowserTab, css, open_blank_tab, wait }
+import test_tabs { BrowserTab, TestColor, css, open_blank_tab, wait }
+
+import ./paint/chart
+import ./rules/vector { Vector }
 
 pub const picture = css(".first-person")
 
@@ -18,4 +21,10 @@ pub fn hold(tab: BrowserTab, key: Str, time: Duration) {
   wait(time)
   tab.key_up(key)
   wait(300ms)
+}
+
+// The color of a place on an overhead picture of a field that's `width` cells across.
+pub fn color_on(tab: BrowserTab, canvas: Str, width: Int, place: Vector) -> TestColor {
+  scale = tab.bounding_box(canvas).width / (F64(width) + 2.0 * chart.margin)
+  tab.color_at(canvas, (place.x + chart.margin) * scale, (place.y + chart.margin) * scale)
 }
