@@ -23,6 +23,8 @@ main { color: var(--cream) }
 button.glass:hover:enabled { background: #2b2752e6 }
 button.glass:disabled { color: #8d86a3; opacity: 1 }
 
+dialog { background: #1a1838; color: var(--cream) }
+
 .token { width: auto; height: 24px; color: #57526f; fill: currentColor; transition: color .5s }
 .token.lantern.on { color: var(--flame); filter: drop-shadow(0 0 6px #ffb347aa) }
 .token.scarecrow.on { color: var(--frost) }

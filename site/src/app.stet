@@ -1,11 +1,16 @@
+// A first-person maze that rearranges itself wherever nobody is looking.
 import widgets/toasts
 
 import ./commands
 import ./controls { DragArea }
 import ./first_person { FirstPerson }
+import ./help { PauseDialog }
 import ./hud { Hud }
+import ./session
+import ./title { Title }
 
 fn press_key(event: KeyEvent) {
+  if session.phase != :walking { return }
   controls.hold_key(event)
   commands.press(event)
 }
@@ -13,8 +18,14 @@ fn press_key(event: KeyEvent) {
 view Page() {
   <main class="dark" on.keydown={press_key(event)} on.keyup={controls.release_key(event)}>
     <FirstPerson/>
-    <DragArea/>
-    <Hud/>
+    match session.phase {
+      :title => <Title/>
+      :walking | :paused => {
+        <DragArea/>
+        <Hud/>
+      }
+    }
+    if session.phase == :paused { <PauseDialog/> }
     <toasts.ToastList/>
   </main>
 }

@@ -3,12 +3,13 @@ import widgets/shortcuts { Command }
 
 import ./session
 
-pub type Action = post | pick_up | turn_around
+pub type Action = post | pick_up | turn_around | pause
 
 pub const all: List<Command<Action>> = [
   Command { id: Action.post, label: "Post scarecrow", keys: "space" },
   Command { id: Action.pick_up, label: "Pick it up", keys: "f" },
   Command { id: Action.turn_around, label: "Turn around", keys: "t" },
+  Command { id: Action.pause, label: "Pause", keys: "escape" },
 ]
 
 var listener = shortcuts.Listener()
@@ -23,6 +24,7 @@ pub fn run(chosen: Action) {
     :post => session.post_scarecrow()
     :pick_up => session.pick_up_scarecrow()
     :turn_around => session.turn_around()
+    :pause => session.pause()
   }
 }
 

@@ -3,6 +3,7 @@ import browser
 
 import ./paint/scene
 import ./paint/stalks
+import ./poster
 import ./session
 import ./surface { Budget }
 import ./words
@@ -10,14 +11,17 @@ import ./words
 fn animate(canvas: HTMLCanvasElement) {
   pen = canvas.get_context("2d", alpha: false) else return
   shapes = stalks.grow_shapes()
+  avenue = poster.arrange()
   var budget = Budget {}
   var last_frame = await Window.next_frame()
   loop {
     size = surface.fit(pen, max_pixels: budget.pixels)
-    scene.draw(
-      pen, size, shapes, session.current.field, session.current.lost_lanterns,
-      session.current.seconds,
-    )
+    if session.phase == :title {
+      scene.draw(pen, size, shapes, avenue, poster.lanterns, last_frame / 1000.0)
+    } else {
+      state = session.current
+      scene.draw(pen, size, shapes, state.field, state.lost_lanterns, state.seconds)
+    }
 
     now = await Window.next_frame()
     seconds = (now - last_frame) / 1000.0
@@ -31,7 +35,13 @@ pub view FirstPerson() {
   <canvas
     class="first-person"
     role="img"
-    aria-label={words.surroundings(session.current.field)}
+    aria-label={
+      if session.phase == :title {
+        "A scarecrow in the corn at night"
+      } else {
+        words.surroundings(session.current.field)
+      }
+    }
     on.mount={await animate(element)}
   ></canvas>
 }

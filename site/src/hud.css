@@ -9,7 +9,9 @@
 .progress [role=timer] { color: var(--dim); font-variant-numeric: tabular-nums }
 
 .corner { position: absolute; right: 0; display: flex; align-items: start; gap: 8px }
-.map { margin: 0; padding: 4px 4px 8px }
+.switches { display: grid; gap: 8px }
+.switches :global(button) { width: 42px; height: 42px }
+.map { margin: 0; padding: 4px 4px 8px; background: #12112bf2 }
 .map canvas { display: block; width: clamp(120px, 25vmin, 260px); height: clamp(120px, 25vmin, 260px) }
 .map figcaption { margin: 0; color: var(--dim); font: italic .85rem var(--font-heading); text-align: center }
 

@@ -14,7 +14,14 @@ import ./words
 pub view Hud() {
   <div class="hud">
     <Progress/>
-    <div class="corner"><MemoryMap/></div>
+    <div class="corner">
+      <div class="switches">
+        <button class="glass icon" aria-label="Pause" on.click={session.pause()}>
+          <Icon name={icons.pause}/>
+        </button>
+      </div>
+      <MemoryMap/>
+    </div>
     <Actions/>
   </div>
 }

@@ -1,16 +1,58 @@
-// The game that's being played.
+// The game that's being played, and which screen is showing.
 import router
 import widgets/toasts
 
 import ./controls
 import ./rules/game { Game }
+import ./rules/grid { Width }
 
-pub var current = Game(7, first_seed())
+pub table Acreage | label: Str | width: Width {
+  patch           | "Patch"    | 5
+  field           | "Field"    | 7
+  farm            | "Farm"     | 11
+}
 
-// An address such as /?maze=12 always starts with the same maze.
-fn first_seed() -> Int { router.query("maze")?.to_int() else Random.below(100_000) }
+pub type Phase = title | walking | paused
 
-pub fn advance(seconds: F64) { _ = @current.advance(controls.steering(), seconds) }
+pub var phase = Phase.title
+pub var acreage = Acreage.field
+pub var current = Game(Acreage.field.width, 0)
+
+// An address such as /?maze=12 chooses the first maze, so that two people can try the same one.
+var chosen_seed: Int? = router.query("maze")?.to_int()
+
+pub fn choose(size: Acreage) { @acreage = size }
+
+pub fn start() {
+  @current = Game(@acreage.width, @chosen_seed.take() else Random.below(1_000_000))
+  switch_to(:walking)
+}
+
+pub fn pause() {
+  if @phase == :walking { switch_to(:paused) }
+}
+
+pub fn resume() {
+  if @phase == :paused { switch_to(:walking) }
+}
+
+// A key that's let go on another screen or in another window may never be reported.
+fn switch_to(next: Phase) {
+  controls.release_all()
+  @phase = next
+}
+
+task pause_when_away {
+  loop {
+    await Window.wait_for(["blur", "visibilitychange"])
+    pause()
+  }
+}
+
+pub fn advance(seconds: F64) {
+  if @phase != :walking { return }
+  _ = @current.advance(controls.steering(), seconds)
+}
 
 pub fn turn_around() { @current.turn_around() }
 

@@ -12,6 +12,7 @@ pub fn enter_maze() -> BrowserTab {
   tab.resize(720, 480)
   tab.set_frame_rate(20)
   tab.visit("/?maze=3")
+  tab.click("Enter the maze")
   wait(100ms)
   tab
 }

@@ -73,7 +73,7 @@ pub fn draw_scarecrow(pen: Pen, pose: Pose) {
 pub fn draw_player(pen: Pen, pose: Pose, size: F64) {
   at = Vector.of_point(pose.at)
   arrow = [(0.0, 1.0), (2.4, 0.9), (0.0, -0.3), (-2.4, 0.9), (0.0, 1.0)].map(
-    ((angle, reach)) => at + Vector.along(pose.heading + angle) * (reach * size),
+    ((angle, reach)) => at + Vector.along(pose.heading + angle) * (reach * size)
   )
   line(pen, arrow, 0.07, ink)
   polygon(pen, arrow, "#ffffff")

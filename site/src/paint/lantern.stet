@@ -64,7 +64,7 @@ pub fn draw_beacon(stage: Stage, place: Vector) {
 
   // A far beacon is taller, so that it still clears the nearest hedge.
   height = 1.0 + camera.depth(place) * 0.6
-  width = 0.3 + camera.depth(place) * 0.06
+  width = 0.16 + camera.depth(place) * 0.08
   middle = camera.project(place, height: height * 0.45)
   strength = min(camera.depth(place) - 0.3, 0.75)
   glow(stage.pen, middle, camera.scale(place) * width, flame, strength, squash: height / width)

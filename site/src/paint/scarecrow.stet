@@ -76,7 +76,13 @@ pub fn draw(stage: Stage, place: Vector, heading: F64) {
   // This is 1 if it's looking straight at her, and -1 if she's right behind it.
   toward_her = (heading - (stage.camera.at - place).heading()).cos()
   breadth = 0.6 + 0.4 * toward_her.abs()
-  cutout.draw(stage, if toward_her < 0.0 { back } else { front }, place, size: size, breadth: breadth)
+  cutout.draw(
+    stage,
+    if toward_her < 0.0 { back } else { front },
+    place,
+    size: size,
+    breadth: breadth,
+  )
   if toward_her < 0.0 or stage.camera.depth(place) < 0.3 { return }
 
   // The face is on the front of the head, so it slides round as she walks past.

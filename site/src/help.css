@@ -1,0 +1,11 @@
+h2 { font: 700 1.9rem var(--font-heading) }
+ul { display: grid; gap: 6px; padding-left: 1.1em }
+b { color: var(--flame) }
+
+.how { color: var(--dim); font-size: .9rem }
+.with-touch { display: none }
+
+@media (hover: none) {
+  .with-keys { display: none }
+  .with-touch { display: block }
+}

@@ -1,0 +1,28 @@
+// How to play, and the pause dialog that explains it.
+import widgets/dialog
+import widgets/shortcuts
+
+import ./commands
+import ./session
+
+pub view HowToMove() {
+  <p class="how with-keys">"Walk with the arrow keys or W A S D, or by dragging."</p>
+  <p class="how with-touch">"Drag up or down to walk, and sideways to turn."</p>
+}
+
+pub view PauseDialog() {
+  <dialog.Dialog aria-label="Paused" on.close={session.resume()}>
+    <h2>"The corn is waiting"</h2>
+    <ul>
+      <li><b>"At a dead end, turn your back."</b> " It may be open when you look again."</li>
+      <li><b>"Walk backward"</b> " to keep a good corridor where it is."</li>
+      <li><b>"Post a scarecrow"</b> " to hold all that it faces, such as your way home."</li>
+      <li><b>"Follow the sparks"</b> " over the corn. They rise from the lost lanterns."</li>
+    </ul>
+    <HowToMove/>
+    <div class="with-keys"><shortcuts.Sheet commands={commands.all}/></div>
+    <footer>
+      <button class="primary" autofocus on.click={session.resume()}>"Keep walking"</button>
+    </footer>
+  </dialog.Dialog>
+}

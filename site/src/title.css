@@ -1,0 +1,46 @@
+.title {
+  position: fixed;
+  inset: 0;
+  display: flex;
+  flex-direction: column;
+  justify-content: safe center;
+  gap: 24px;
+  padding: 24px 5vw;
+  overflow-y: auto;
+  background: linear-gradient(90deg, #12112bf5, #12112bd9 calc(5vw + 330px), transparent calc(5vw + 560px));
+}
+
+h1 { margin: 0; font: 700 clamp(2.4rem, 11vmin, 5.4rem)/.95 var(--font-heading); text-shadow: 0 2px 18px var(--night) }
+h1 small { display: block; color: var(--cream); font: italic 400 .4em/1.3 var(--font-heading) }
+h1 span { display: block; color: var(--flame) }
+
+.invitation { display: grid; gap: 14px; max-width: 26rem }
+p { margin: 0 }
+.lead { font: italic 1.4rem/1.25 var(--font-heading) }
+.flame { color: var(--flame) }
+.frost { color: var(--frost) }
+
+.sizes { display: grid; grid-template-columns: repeat(3, 1fr); gap: 8px; margin-top: 8px }
+.sizes button { flex-direction: column; justify-content: start; gap: 2px; height: auto; padding: 10px 4px }
+.sizes [aria-pressed=true] { border-color: var(--flame); box-shadow: inset 0 0 0 1px var(--flame); color: var(--flame) }
+.sizes small { color: var(--dim) }
+.enter { height: 52px; font-size: 1.15rem; font-weight: 700 }
+
+@media (max-width: 640px) {
+  .title {
+    justify-content: space-between;
+    background: linear-gradient(#12112bcc, transparent 30% 48%, #12112bee 62%);
+    text-align: center;
+  }
+
+  .invitation { margin-inline: auto }
+  .lead { font-size: 1.15rem }
+}
+
+@media (max-height: 480px) {
+  .title, .invitation { gap: 8px }
+  .title { padding-block: 10px }
+  h1 { font-size: 2rem }
+  h1 small, h1 span { display: inline }
+  .lead { font-size: 1.15rem }
+}

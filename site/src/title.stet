@@ -1,0 +1,32 @@
+// The first screen.
+import ./help { HowToMove }
+import ./session { Acreage }
+
+pub view Title() {
+  <section class="title">
+    <h1><small>"The "</small>"Restless " <span>"Corn Maze"</span></h1>
+    <div class="invitation">
+      <p class="lead">"The hedges move whenever nobody is looking."</p>
+      <p>
+        "Find "
+        <b class="flame">"three lost lanterns"</b>
+        ", and then get back to the gate. You carry "
+        <b class="frost">"two scarecrows"</b> ", whose gaze freezes everything they face."
+      </p>
+      <SizePicker/>
+      <button class="primary enter" autofocus on.click={session.start()}>"Enter the maze"</button>
+      <HowToMove/>
+    </div>
+  </section>
+}
+
+view SizePicker() {
+  <div class="sizes" role="group" aria-label="Size of the maze">
+    for size in Acreage.all {
+      <button class="glass" aria-pressed={size == session.acreage} on.click={session.choose(size)}>
+        <b>{size.label}</b>
+        <small>"{size.width} × {size.width}"</small>
+      </button>
+    }
+  </div>
+}
