@@ -1,0 +1,35 @@
+import ./autopilot
+
+test "the film has the true maze at every moment, and the true gazes at every move" {
+  var state = Game(5, each(1, 2)), history = List<(Game, Bool)>()
+  var recording = Film(state)
+  while state.seconds < 8.0 {
+    if history.size == 200 { _ = state.post_scarecrow() }
+    shift = state.advance(autopilot.steer(state), 1.0 / 60.0).shift
+    recording.record(state, shift)
+    history.push((state, shift is not none))
+  }
+
+  var moves = 0, last_move = 0.0
+  for (then, has_shifted) in history {
+    frame = recording.frames[recording.index_at(then.seconds)]
+    expect frame.plan.value == then.field.maze.plan
+    expect frame.player.at.distance_to(then.field.player.at) < 0.07
+    if has_shifted {
+      expect frame.player == then.field.player and frame.scarecrows == then.field.scarecrows
+      expect recording.move_after(last_move) == then.seconds
+      expect recording.move_before(then.seconds) == last_move
+      moves += 1
+      last_move = then.seconds
+    }
+
+    expect recording.moves_by(then.seconds).size == moves
+  }
+
+  expect moves > 4 and recording.move_after(last_move) == recording.length()
+}
+
+test "a game that's given up at once still has a frame to show" {
+  recording = Film(Game(5, 1))
+  expect recording.length() == 0.0 and recording.index_at(each(-1.0, 0.0, 9.0)) == 0
+}
