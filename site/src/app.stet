@@ -6,6 +6,7 @@ import ./controls { DragArea }
 import ./first_person { FirstPerson }
 import ./help { PauseDialog }
 import ./hud { Hud }
+import ./replay { Replay }
 import ./session
 import ./title { Title }
 
@@ -20,6 +21,7 @@ view Page() {
     <FirstPerson/>
     match session.phase {
       :title => <Title/>
+      :replay => <Replay/>
       :walking | :paused => {
         <DragArea/>
         <Hud/>

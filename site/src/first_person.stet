@@ -18,7 +18,7 @@ fn animate(canvas: HTMLCanvasElement) {
     size = surface.fit(pen, max_pixels: budget.pixels)
     if session.phase == :title {
       scene.draw(pen, size, shapes, avenue, poster.lanterns, last_frame / 1000.0)
-    } else {
+    } else if session.phase != :replay {
       state = session.current
       scene.draw(pen, size, shapes, state.field, state.lost_lanterns, state.seconds)
     }

@@ -22,6 +22,7 @@ pub view PauseDialog() {
     <HowToMove/>
     <div class="with-keys"><shortcuts.Sheet commands={commands.all}/></div>
     <footer>
+      <button class="glass" on.click={session.give_up()}>"Give up and see the replay"</button>
       <button class="primary" autofocus on.click={session.resume()}>"Keep walking"</button>
     </footer>
   </dialog.Dialog>

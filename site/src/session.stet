@@ -3,6 +3,7 @@ import router
 import widgets/toasts
 
 import ./controls
+import ./rules/film { Film }
 import ./rules/game { Game }
 import ./rules/grid { Width }
 
@@ -12,20 +13,31 @@ pub table Acreage | label: Str | width: Width {
   farm            | "Farm"     | 11
 }
 
-pub type Phase = title | walking | paused
+pub type Phase = title | walking | paused | replay
 
 pub var phase = Phase.title
 pub var acreage = Acreage.field
 pub var current = Game(Acreage.field.width, 0)
+pub var recording = Film(@current)
 
 // An address such as /?maze=12 chooses the first maze, so that two people can try the same one.
-var chosen_seed: Int? = router.query("maze")?.to_int()
+var seed = router.query("maze")?.to_int() else new_seed()
+
+fn new_seed() -> Int { Random.below(1_000_000) }
 
 pub fn choose(size: Acreage) { @acreage = size }
 
 pub fn start() {
-  @current = Game(@acreage.width, @chosen_seed.take() else Random.below(1_000_000))
+  @current = Game(@acreage.width, @seed)
+  @recording = Film(@current)
   switch_to(:walking)
+}
+
+pub fn give_up() { switch_to(:replay) }
+
+pub fn leave() {
+  @seed = new_seed()
+  switch_to(:title)
 }
 
 pub fn pause() {
@@ -51,7 +63,9 @@ task pause_when_away {
 
 pub fn advance(seconds: F64) {
   if @phase != :walking { return }
-  _ = @current.advance(controls.steering(), seconds)
+  news = @current.advance(controls.steering(), seconds)
+  @recording.record(@current, news.shift)
+  if @current.is_won { switch_to(:replay) }
 }
 
 pub fn turn_around() { @current.turn_around() }

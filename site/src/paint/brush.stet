@@ -13,11 +13,18 @@ pub fn noise(seed: Int) -> F64 {
   (scrambled * scrambled).floor_mod(1.0)
 }
 
-// Adds a closed shape to the pen's path.
+// Adds a line through these corners to the pen's path.
 pub fn outline(pen: Pen, corners: [Vector]) {
   for at, corner in corners {
     if at == 0 { pen.move_to(corner.x, corner.y) } else { pen.line_to(corner.x, corner.y) }
   }
+}
+
+// Adds a shape with two points to the pen's path. Its sides bulge toward `left` and `right`.
+pub fn leaf(pen: Pen, root: Vector, left: Vector, tip: Vector, right: Vector) {
+  pen.move_to(root.x, root.y)
+  pen.quadratic_curve_to(left.x, left.y, tip.x, tip.y)
+  pen.quadratic_curve_to(right.x, right.y, root.x, root.y)
 }
 
 pub fn polygon(pen: Pen, corners: [Vector], style: Str) {

@@ -6,8 +6,9 @@ import ../rules/grid { Cell, Edge }
 import ../rules/plan { Plan }
 import ../rules/vector { Vector, ends_of }
 import ./brush { Pen, disc, glow, outline, polygon }
-import ./color { Color }
+import ./color { Color, hex }
 import ./fan
+import ./lantern
 import ./stage { flame, frost }
 
 // The space round the field, in cells.
@@ -46,17 +47,27 @@ pub fn draw_gaze(pen: Pen, plan: Plan, pose: Pose, tint: Color) {
 }
 
 pub fn draw_gate(pen: Pen, plan: Plan, is_unlocked: Bool) {
-  (middle, half) = (Vector.of_edge(plan.gate()), Vector { x: 0.3 })
+  middle = Vector.of_edge(plan.gate())
   if is_unlocked { glow(pen, middle, 1.1, flame, 1.0) }
-  line(pen, [middle - half, middle + half], 0.3, "#fff3d9")
-  line(pen, [middle - half, middle + half], 0.22, "#d0503f")
+  for side in [-0.34, 0.34] {
+    door = [(0.0, -0.2), (side, -0.2), (side, 0.2), (0.0, 0.2), (0.0, -0.2), (side, 0.2)]
+      .map(((x, y)) => middle + Vector { x, y })
+    polygon(pen, door[..4], "#d0503f")
+    line(pen, door, 0.035, "#fff3d9")
+  }
 }
 
 pub fn draw_lantern(pen: Pen, cell: Cell) {
   middle = Vector.middle_of(cell)
   glow(pen, middle, 0.75, flame, 0.8)
-  disc(pen, middle, 0.16, flame.css())
-  disc(pen, middle, 0.09, "#fffbe0")
+  pen.save()
+  pen.transform(0.026, 0, 0, 0.026, middle.x, middle.y + 0.25)
+  for layer in lantern.lit {
+    pen.fill_style = hex(layer.color).css()
+    pen.fill(Path2D(layer.path))
+  }
+
+  pen.restore()
 }
 
 // From above, a scarecrow is a hat between two outstretched arms.

@@ -59,7 +59,5 @@ fn trace_scrap(stage: Stage, kind: Litter, place: Vector, heading: F64) {
     (Vector.along(heading) * kind.length, Vector.along(heading + tau / 4.0) * kind.width)
   (tip, tail) = (stage.camera.project(place + along), stage.camera.project(place - along))
   (left, right) = (stage.camera.project(place + across), stage.camera.project(place - across))
-  stage.pen.move_to(tip.x, tip.y)
-  stage.pen.quadratic_curve_to(left.x, left.y, tail.x, tail.y)
-  stage.pen.quadratic_curve_to(right.x, right.y, tip.x, tip.y)
+  brush.leaf(stage.pen, tail, left, tip, right)
 }

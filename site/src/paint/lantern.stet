@@ -16,7 +16,7 @@ const frame = Layer {
 
 const unlit = [Layer { color: 0x39404e, path: glass }, frame]
 
-const lit = [
+pub const lit = [
   Layer { color: 0xffb641, path: glass, shines: true },
   Layer { color: 0xfffbe0, path: "M0 -3.4 Q-4.4 -5 0 -12 Q4.4 -5 0 -3.4Z", shines: true },
   frame,

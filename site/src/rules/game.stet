@@ -41,7 +41,6 @@ pub type Game {
   pub readonly is_won: Bool = false,
   pub readonly memory: Memory = Memory {},
   pub readonly seconds: F64 = 0.0,
-  pub readonly walked: F64 = 0.0,
   pub readonly noticed: Int = 0,
   motion: Steering = Steering {},
   about_face_left: F64 = 0.0,
@@ -103,11 +102,9 @@ fn Game.move(edit self, steering: Steering, time: F64) {
   @field.turn(@motion.turn * turning_speed * time + whirl)
 
   // Even in the longest frame, half of the way is shorter than `walking.longest_step`.
-  from = @field.player.at
   speed = if @motion.walk < 0.0 { backward_speed } else { forward_speed }
   @field.step(@motion.walk * speed * time / 2.0)
   @field.step(@motion.walk * speed * time / 2.0)
-  @walked += from.distance_to(@field.player.at)
 }
 
 // Takes any lantern that's in reach, and returns whether there was one. With all three, she can

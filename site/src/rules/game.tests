@@ -34,7 +34,7 @@ test "turning around is half a turn, even if it's asked for twice" {
 test "a long stall counts as one short frame" {
   var state = Game(5, 1)
   _ = state.advance(Steering { walk: 1.0 }, 60.0)
-  expect state.seconds == 0.1 and state.walked.is_near(0.16, 0.001)
+  expect state.seconds == 0.1 and state.field.player.at.y == 45_000 - 1_600
 }
 
 test "the corn moves about once a second, and never where a plain ray caster can see" {

@@ -1,0 +1,35 @@
+// Where the replay has got to, and how fast it's going.
+import ./session
+
+pub const speeds = [1, 2, 4, 8]
+
+pub var seconds = 0.0
+pub var speed = 2
+pub var is_playing = false
+
+pub fn restart() {
+  @seconds = 0.0
+  @is_playing = true
+}
+
+pub fn toggle() {
+  // The slider rounds its value, so its right end can be a hair short of the film's.
+  is_at_end = @seconds.is_near(session.recording.length(), 0.001)
+  if is_at_end { restart() } else { @is_playing = not @is_playing }
+}
+
+pub fn seek(time: F64) {
+  @seconds = time
+  @is_playing = false
+}
+
+pub fn next_move() { seek(session.recording.move_after(@seconds)) }
+pub fn previous_move() { seek(session.recording.move_before(@seconds)) }
+
+pub fn set_speed(times: Int) { @speed = times }
+
+pub fn advance(elapsed: F64) {
+  if not @is_playing { return }
+  @seconds += elapsed * F64(@speed)
+  if @seconds >= session.recording.length() { seek(session.recording.length()) }
+}

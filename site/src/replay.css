@@ -1,0 +1,51 @@
+.replay {
+  --side: 23rem;
+  position: fixed;
+  inset: 0;
+  display: flex;
+  align-items: safe center;
+  justify-content: center;
+  gap: 32px;
+  padding: 16px;
+  overflow-y: auto;
+  background: radial-gradient(circle at 35% 40%, #221d48f5, #0d0c22 75%);
+  animation: appear .8s;
+}
+
+@keyframes appear { from { opacity: 0 } }
+
+canvas { flex: none; width: min(100dvh - 32px, 100vw - var(--side) - 80px); height: auto; aspect-ratio: 1 }
+.side { display: flex; flex-direction: column; gap: 24px; width: var(--side) }
+
+h1 { margin: 0; outline: none; color: var(--flame); font: 700 2.6rem/1.1 var(--font-heading) }
+header p { margin: 6px 0 0; font: italic 1.2rem var(--font-heading) }
+
+.figures { display: flex; justify-content: space-between; margin: 0 }
+dt { color: var(--dim); font-size: .85rem }
+dd { margin: 0; font: 700 1.7rem var(--font-heading) }
+
+.transport { display: grid; gap: 10px; padding: 14px; font-variant-numeric: tabular-nums }
+.transport input { width: 100% }
+.spread { display: flex; align-items: center; justify-content: space-between }
+.moves { color: var(--dim) }
+.buttons { display: flex; gap: 2px }
+.speeds [aria-pressed=true] { background: #ffb34726; color: var(--flame) }
+
+.legend { display: grid; grid-template-columns: 1fr 1fr; gap: 8px; margin: 0; padding: 0; font-size: .9rem }
+.legend li { display: flex; align-items: center; gap: 8px; margin: 0 }
+.legend li::before { content: ""; width: 22px; border-top: 5px solid; border-radius: 3px }
+.legend .watched::before { color: #ffcf70 }
+.legend .frozen::before { color: var(--frost) }
+.legend .vanished::before { color: #ff7aa8; border-top-style: dotted; border-radius: 0 }
+.legend .grown::before { color: #8dffb8 }
+
+.again { display: grid; grid-template-columns: 1fr 1fr; gap: 10px }
+.again button { height: 46px; font-weight: 600 }
+
+@media (max-width: 760px), (orientation: portrait) {
+  .replay { flex-direction: column; justify-content: safe center; gap: 14px }
+  .side { display: contents }
+  canvas, .side > * { flex: none; width: min(100%, 640px) }
+  header { order: -1; text-align: center }
+  h1 { font-size: 2rem }
+}

@@ -1,0 +1,118 @@
+// The last screen, which shows from above what happened behind her.
+import browser
+import icons { Icon }
+
+import ./paint/overhead
+import ./playback
+import ./rules/game { lantern_count, longest_frame }
+import ./session
+import ./surface
+import ./words
+
+fn animate(canvas: HTMLCanvasElement) {
+  pen = canvas.get_context("2d") else return
+  playback.restart()
+  var last_frame = await Window.next_frame()
+  loop {
+    overhead.draw(pen, surface.fit(pen), session.recording, playback.seconds)
+    now = await Window.next_frame()
+    playback.advance(min((now - last_frame) / 1000.0, longest_frame))
+    last_frame = now
+  }
+}
+
+pub view Replay() {
+  <section class="replay">
+    <canvas role="img" aria-label="The maze from above" on.mount={await animate(element)}></canvas>
+    <div class="side">
+      <Outcome/>
+      <Transport/>
+      <Legend/>
+      <div class="again">
+        <button class="primary" on.click={session.leave()}>"New maze"</button>
+        <button class="glass" on.click={session.start()}>"Same maze again"</button>
+      </div>
+    </div>
+  </section>
+}
+
+view Outcome() {
+  state = session.current
+
+  <header>
+    // The heading takes the focus, so that a key that's still being pressed can't leave the replay.
+    <h1 tabindex="-1" autofocus>
+      if state.is_won { "You’re out!" } else { "The corn keeps you" }
+    </h1>
+    <p>"Here’s what happened behind your back."</p>
+  </header>
+  <dl class="figures">
+    <div><dt>"Time"</dt><dd>{words.clock(state.seconds)}</dd></div>
+    <div><dt>"Lanterns"</dt><dd>"{state.lanterns_found()} of {lantern_count}"</dd></div>
+    <div><dt>"Hedges moved"</dt><dd>"{session.recording.moves.size}"</dd></div>
+    <div><dt>"Surprises"</dt><dd>"{state.noticed}"</dd></div>
+  </dl>
+}
+
+view Transport() {
+  recording = session.recording
+  seconds = playback.seconds
+
+  <div class="transport glass">
+    <div class="spread">
+      <span role="timer">{words.clock(seconds)}</span>
+      <span class="moves">"Move {recording.moves_by(seconds).size} of {recording.moves.size}"</span>
+    </div>
+    <input
+      type="range"
+      aria-label="Time in the replay"
+      min="0"
+      max={recording.length()}
+      step="any"
+      value={seconds}
+      on.input={playback.seek(value)}
+    />
+    <div class="spread"><Stepper/><SpeedPicker/></div>
+  </div>
+}
+
+view Stepper() {
+  <div class="buttons">
+    <button class="ghost icon" aria-label="Previous move" on.click={playback.previous_move()}>
+      <Icon name={icons.skip_back}/>
+    </button>
+    <button
+      class="primary icon"
+      aria-label={if playback.is_playing { "Pause" } else { "Play" }}
+      on.click={playback.toggle()}
+    >
+      <Icon name={if playback.is_playing { icons.pause } else { icons.play }}/>
+    </button>
+    <button class="ghost icon" aria-label="Next move" on.click={playback.next_move()}>
+      <Icon name={icons.skip_forward}/>
+    </button>
+  </div>
+}
+
+view SpeedPicker() {
+  <div class="buttons speeds" role="group" aria-label="Speed">
+    for speed in playback.speeds {
+      <button
+        class="ghost icon"
+        aria-pressed={speed == playback.speed}
+        on.click={playback.set_speed(speed)}
+      >
+        "{speed}×"
+      </button>
+    }
+  </div>
+}
+
+view Legend() {
+  <ul class="legend">
+    <li class="watched">"Held by your gaze"</li>
+    <li class="frozen">"Held by a scarecrow"</li>
+    <li class="vanished">"Just vanished"</li>
+    <li class="grown">"Just grew"</li>
+  </ul>
+}

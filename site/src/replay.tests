@@ -1,0 +1,74 @@
+import test_tabs { BrowserTab, css, role, wait }
+
+import ./rules/game { Game, Steering }
+import ./rules/grid
+import ./rules/vector { Vector }
+import ./visits { color_on, enter_maze, picture }
+
+with test_tabs
+
+const overhead_picture = css(".replay canvas")
+
+// Stands still for four seconds, and then gives up. The replay is left paused at its start.
+fn open_replay() -> BrowserTab {
+  tab = enter_maze()
+  wait(4s)
+  tab.click("Pause")
+  tab.click("Give up and see the replay")
+  tab.type("Time in the replay", "0")
+  tab
+}
+
+fn shows_the_hedges_of(tab: BrowserTab, state: Game) -> Bool {
+  wait(150ms)
+  plan = state.field.maze.plan
+  gate = color_on(tab, overhead_picture, 7, Vector { x: 3.75, y: 6.9 })
+  expect (gate.r, gate.g, gate.b) == (0xd0, 0x50, 0x3f)
+  grid.edges(7).filter(edge => edge != plan.gate()).all(edge => {
+    // A hedge is green or gold. Bare earth is purple, or brown under her gaze.
+    pixel = color_on(tab, overhead_picture, 7, Vector.of_edge(edge) + Vector { x: 0.05, y: 0.05 })
+    (pixel.g > 80 and pixel.g > pixel.b + 34 and pixel.g * 10 > pixel.r * 8) == plan.is_hedge(edge)
+  })
+}
+
+test "stepping through the replay shows each hedge where it really was" {
+  set_time_limit(120s)
+  tab = open_replay()
+  var model = Game(7, 3)
+  expect shows_the_hedges_of(tab, model)
+
+  while model.advance(Steering {}, 0.05).shift is none {}
+  expect not shows_the_hedges_of(tab, model)
+  tab.click("Next move")
+  tab.click("Next move")
+  tab.click("Previous move")
+  expect tab.texts(css(".moves"))[0].starts_with("Move 1 of") and shows_the_hedges_of(tab, model)
+}
+
+test "the replay plays at the chosen speed, stops at its end, and can start over" {
+  set_time_limit(120s)
+  tab = open_replay()
+  expect tab.is_visible("The corn keeps you") and tab.texts(css("dd"))[..2] == ["0:04", "0 of 3"]
+  tab.click("4×")
+  tab.click("Play")
+  wait(600ms)
+  expect tab.texts(role(:timer)) == ["0:02"]
+  wait(800ms)
+  expect tab.texts(role(:timer)) == ["0:04"]
+  tab.click("Play")
+  expect tab.texts(role(:timer)) == ["0:00"] and tab.is_visible("Pause")
+}
+
+test "a second game starts afresh, with a replay of its own" {
+  set_time_limit(120s)
+  tab = open_replay()
+  tab.click("Next move")
+  tab.click("Same maze again")
+  expect tab.name_of(picture).starts_with("Row 7, column 4, facing north")
+  tab.click("Pause")
+  tab.click("Give up and see the replay")
+  wait(200ms)
+  expect tab.texts(css("dd")) == ["0:00", "0 of 3", "0", "0"] and tab.is_visible("Move 0 of 0")
+  tab.click("New maze")
+  expect tab.is_visible("Enter the maze")
+}
