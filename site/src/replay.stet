@@ -40,6 +40,7 @@ view Outcome() {
   state = session.current
 
   <header>
+    if session.is_record { <span class="badge primary">"Your best time yet"</span> }
     // The heading takes the focus, so that a key that's still being pressed can't leave the replay.
     <h1 tabindex="-1" autofocus>
       if state.is_won { "You’re out!" } else { "The corn keeps you" }

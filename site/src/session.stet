@@ -3,6 +3,8 @@ import router
 import widgets/toasts
 
 import ./controls
+import ./records
+import ./remarks { Remark }
 import ./rules/film { Film }
 import ./rules/game { Game }
 import ./rules/grid { Width }
@@ -19,6 +21,10 @@ pub var phase = Phase.title
 pub var acreage = Acreage.field
 pub var current = Game(Acreage.field.width, 0)
 pub var recording = Film(@current)
+pub var is_record = false
+
+// Nothing is said twice in one game.
+var said = Set<Remark>()
 
 // An address such as /?maze=12 chooses the first maze, so that two people can try the same one.
 var seed = router.query("maze")?.to_int() else new_seed()
@@ -30,6 +36,8 @@ pub fn choose(size: Acreage) { @acreage = size }
 pub fn start() {
   @current = Game(@acreage.width, @seed)
   @recording = Film(@current)
+  @is_record = false
+  @said = Set<Remark>()
   switch_to(:walking)
 }
 
@@ -65,7 +73,16 @@ pub fn advance(seconds: F64) {
   if @phase != :walking { return }
   news = @current.advance(controls.steering(), seconds)
   @recording.record(@current, news.shift)
-  if @current.is_won { switch_to(:replay) }
+  for remark in remarks.fitting(@current, news) {
+    if @said.add(remark) { toasts.show(remark.text) }
+  }
+
+  if @current.is_won { win() }
+}
+
+fn win() {
+  @is_record = records.submit(@acreage.name, @current.seconds)
+  switch_to(:replay)
 }
 
 pub fn turn_around() { @current.turn_around() }

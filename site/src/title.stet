@@ -1,6 +1,8 @@
 // The first screen.
 import ./help { HowToMove }
+import ./records
 import ./session { Acreage }
+import ./words
 
 pub view Title() {
   <section class="title">
@@ -26,6 +28,7 @@ view SizePicker() {
       <button class="glass" aria-pressed={size == session.acreage} on.click={session.choose(size)}>
         <b>{size.label}</b>
         <small>"{size.width} × {size.width}"</small>
+        if records.best(size.name) is some(seconds) { <small>"Best {words.clock(seconds)}"</small> }
       </button>
     }
   </div>

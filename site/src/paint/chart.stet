@@ -50,8 +50,9 @@ pub fn draw_gate(pen: Pen, plan: Plan, is_unlocked: Bool) {
   middle = Vector.of_edge(plan.gate())
   if is_unlocked { glow(pen, middle, 1.1, flame, 1.0) }
   for side in [-0.34, 0.34] {
-    door = [(0.0, -0.2), (side, -0.2), (side, 0.2), (0.0, 0.2), (0.0, -0.2), (side, 0.2)]
-      .map(((x, y)) => middle + Vector { x, y })
+    door = [(0.0, -0.2), (side, -0.2), (side, 0.2), (0.0, 0.2), (0.0, -0.2), (side, 0.2)].map(
+      ((x, y)) => middle + Vector { x, y }
+    )
     polygon(pen, door[..4], "#d0503f")
     line(pen, door, 0.035, "#fff3d9")
   }

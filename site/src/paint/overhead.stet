@@ -30,7 +30,8 @@ pub fn draw(pen: Pen, size: Vector, recording: Film, seconds: F64) {
   for pose in frame.scarecrows { chart.draw_gaze(pen, plan, pose, frost) }
   chart.draw_gaze(pen, plan, frame.player, flame)
 
-  walked = recording.frames[recording.index_at(seconds - trail_seconds)..=recording.index_at(seconds)]
+  walked =
+    recording.frames[recording.index_at(seconds - trail_seconds)..=recording.index_at(seconds)]
   chart.line(pen, walked.map(it => Vector.of_point(it.player.at)), 0.035, "#fff3d966")
 
   marks = marks_at(recording, seconds)

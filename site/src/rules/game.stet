@@ -54,7 +54,9 @@ pub fn Game.new(width: Width, seed: Int) -> Game {
   var rng = random.new(seed)
   planted = planting.plant(width, edit rng)
   lost_lanterns = planting.lantern_cells(width, edit rng)
-  Game { field: Field(planted), lost_lanterns, rng }
+  var game = Game { field: Field(planted), lost_lanterns, rng }
+  _ = game.look_about()
+  game
 }
 
 pub fn Game.lanterns_found(self) -> Int { lantern_count - @lost_lanterns.size }
@@ -84,8 +86,8 @@ pub fn Game.advance(edit self, steering: Steering, elapsed: F64) -> News {
     none => identical(@field.maze, old @field.maze)
   }
 
-  if @is_won { return News {} }
-  time = elapsed.clamp(0.0, longest_frame)
+  if @is_won or elapsed <= 0.0 { return News {} }
+  time = min(elapsed, longest_frame)
   @seconds += time
   @move(steering, time)
   found_lantern = @gather()
@@ -129,10 +131,12 @@ fn Game.look_about(edit self) -> List<Edge> {
   surprises
 }
 
+// If its move is refused, as it is when she's standing in the gap, the corn tries again next frame.
 fn Game.stir(edit self) -> Shift? {
   if @seconds < @next_shift_at { return none }
+  watched = @field.watched_edges()
+  shift = try restless.propose(@field.maze.plan, watched, @memory, @seconds, edit @rng)
+  if not @field.shift(shift) { return none }
   @next_shift_at = @seconds + time_between_shifts * (0.5 + @rng.float())
-  shift =
-    try restless.propose(@field.maze.plan, @field.watched_edges(), @memory, @seconds, edit @rng)
-  if @field.shift(shift) { shift } else { none }
+  shift
 }

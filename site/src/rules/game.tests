@@ -16,6 +16,11 @@ test "someone who goes only by what she's seen can win" {
   expect state.seconds == won.seconds and state.field == won.field
 }
 
+test "she remembers her first view, even before a frame has passed" {
+  state = Game(5, 4)
+  expect state.memory.has_seen_since(state.field.player.at.cell().edge(:west), 0.0)
+}
+
 test "the gate stays shut while the lanterns are lost" {
   var state = Game(5, 1)
   state.play(Steering { walk: -1.0 }, 10)

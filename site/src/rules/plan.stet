@@ -20,6 +20,10 @@ pub fn Plan.is_inner(self, edge: Edge) -> Bool {
 
 pub fn Plan.is_hedge(self, edge: Edge) -> Bool { not @is_inner(edge) or @hedges.has(edge) }
 
+pub fn Plan.is_dead_end(self, cell: Cell) -> Bool {
+  Side.all.count(side => @is_hedge(cell.edge(side))) == 3
+}
+
 // The cell that a step through this side leads to, or none if a hedge is in the way.
 pub fn Plan.through(self, cell: Cell, side: Side) -> Cell? {
   if @is_hedge(cell.edge(side)) { none } else { cell.neighbor(side, @width) }

@@ -20,13 +20,10 @@ pub fn propose(plan: Plan, watched: Set<Edge>, memory: Memory, now: F64, edit rn
     grid.edges(plan.width).filter(edge => plan.hedges.has(edge) and not watched.has(edge))
   while not hedges.is_empty() {
     fresh = hedges.filter(edge => memory.has_seen_since(edge, since))
-    opened = try (maybe_pick(
-      fresh.filter(edge => is_dead_end(plan, edge)),
-      dead_end_chance,
-      edit rng,
-    )
+    dead_ends = fresh.filter(edge => is_dead_end(plan, edge))
+    opened = maybe_pick(dead_ends, dead_end_chance, edit rng)
       else maybe_pick(fresh, fresh_hedge_chance, edit rng)
-      else rng.choice(hedges))
+      else hedges[rng.below(hedges.size)]
 
     gaps = way_round(plan, opened).filter(edge => not watched.has(edge))
     fresh_gaps = gaps.filter(edge => memory.has_seen_since(edge, since))
@@ -55,7 +52,7 @@ fn cells_beside(edge: Edge) -> (Cell, Cell) {
 
 fn is_dead_end(plan: Plan, hedge: Edge) -> Bool {
   (one, other) = cells_beside(hedge)
-  [one, other].any(cell => Side.all.count(side => plan.is_hedge(cell.edge(side))) == 3)
+  plan.is_dead_end(one) or plan.is_dead_end(other)
 }
 
 // The gaps on the shortest walk from one side of a hedge to the other.
