@@ -32,4 +32,5 @@ dialog { background: #1a1838; color: var(--cream) }
 /* Where there's room, toasts go in the sky, so that they don't hide the way ahead. */
 .toasts { --toasts-inset: auto 0 92px 0; margin-inline: auto }
 @media (min-width: 900px) { .toasts { --toasts-inset: 16px 0 auto 0 } }
+main:has(.replay) .toasts { display: none }
 .toast { border: 1px solid var(--rim); background: #12112bf2; color: var(--cream) }

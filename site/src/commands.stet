@@ -2,13 +2,15 @@
 import widgets/shortcuts { Command }
 
 import ./session
+import ./sound
 
-pub type Action = post | pick_up | turn_around | pause
+pub type Action = post | pick_up | turn_around | mute | pause
 
 pub const all: List<Command<Action>> = [
   Command { id: Action.post, label: "Post scarecrow", keys: "space" },
   Command { id: Action.pick_up, label: "Pick it up", keys: "f" },
   Command { id: Action.turn_around, label: "Turn around", keys: "t" },
+  Command { id: Action.mute, label: "Sound on or off", keys: "m" },
   Command { id: Action.pause, label: "Pause", keys: "escape" },
 ]
 
@@ -24,6 +26,7 @@ pub fn run(chosen: Action) {
     :post => session.post_scarecrow()
     :pick_up => session.pick_up_scarecrow()
     :turn_around => session.turn_around()
+    :mute => sound.toggle()
     :pause => session.pause()
   }
 }

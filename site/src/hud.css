@@ -1,5 +1,9 @@
 .hud { position: fixed; inset: 16px; pointer-events: none; user-select: none }
 .hud :global(button) { pointer-events: auto; touch-action: manipulation }
+
+.flash { position: fixed; inset: 0; background: radial-gradient(#ffe2a0aa, #ffb34733); pointer-events: none; animation: fade .9s ease-out forwards }
+@keyframes fade { to { opacity: 0; visibility: hidden } }
+
 .glyphs { display: flex; gap: 4px }
 
 .progress { position: absolute; display: flex; align-items: center; gap: 14px; padding: 10px 18px 10px 14px }

@@ -8,27 +8,39 @@ import ./paint/memory_map
 import ./rules/field { scarecrow_count }
 import ./rules/game { lantern_count }
 import ./session
+import ./sound
 import ./surface
 import ./words
 
 pub view Hud() {
+  found = session.current.lanterns_found()
+
+  // The key makes the flash play again for each lantern.
+  if found > 0 { <div class="flash" key={found}></div> }
   <div class="hud">
-    <Progress/>
-    <div class="corner">
-      <div class="switches">
-        <button class="glass icon" aria-label="Pause" on.click={session.pause()}>
-          <Icon name={icons.pause}/>
-        </button>
-      </div>
-      <MemoryMap/>
-    </div>
+    <Progress found={found}/>
+    <div class="corner"><Switches/><MemoryMap/></div>
     <Actions/>
   </div>
 }
 
-view Progress() {
-  found = session.current.lanterns_found()
+view Switches() {
+  <div class="switches">
+    <button class="glass icon" aria-label="Pause" on.click={session.pause()}>
+      <Icon name={icons.pause}/>
+    </button>
+    <button
+      class="glass icon"
+      aria-label="Sound"
+      aria-pressed={not sound.is_muted}
+      on.click={sound.toggle()}
+    >
+      <Icon name={if sound.is_muted { icons.volume_x } else { icons.volume_2 }}/>
+    </button>
+  </div>
+}
 
+view Progress(found: Int) {
   <div class="progress glass">
     <div class="glyphs">
       for lantern in 0..lantern_count { <LanternGlyph is_lit={lantern < found}/> }

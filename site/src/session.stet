@@ -6,8 +6,9 @@ import ./controls
 import ./records
 import ./remarks { Remark }
 import ./rules/film { Film }
-import ./rules/game { Game }
+import ./rules/game { Game, News }
 import ./rules/grid { Width }
+import ./sound
 
 pub table Acreage | label: Str | width: Width {
   patch           | "Patch"    | 5
@@ -38,6 +39,7 @@ pub fn start() {
   @recording = Film(@current)
   @is_record = false
   @said = Set<Remark>()
+  sound.wake()
   switch_to(:walking)
 }
 
@@ -69,18 +71,37 @@ task pause_when_away {
   }
 }
 
+task night_noises {
+  run while @phase == :walking
+
+  loop {
+    if Random.below(3) == 0 { sound.gust() } else { sound.cricket() }
+    await sleep(Duration.from_ms(600 + Random.below(1_200)))
+  }
+}
+
 pub fn advance(seconds: F64) {
   if @phase != :walking { return }
   news = @current.advance(controls.steering(), seconds)
   @recording.record(@current, news.shift)
-  for remark in remarks.fitting(@current, news) {
-    if @said.add(remark) { toasts.show(remark.text) }
-  }
-
+  announce(news)
   if @current.is_won { win() }
 }
 
+fn announce(news: News) {
+  if news.shift is some(shift) {
+    sound.rustle(@current.field.player, shift.opened)
+    sound.rustle(@current.field.player, shift.closed)
+  }
+
+  if news.found_lantern { sound.chime(@current.lanterns_found()) }
+  for remark in remarks.fitting(@current, news) {
+    if @said.add(remark) { toasts.show(remark.text) }
+  }
+}
+
 fn win() {
+  sound.chime(game.lantern_count + 1)
   @is_record = records.submit(@acreage.name, @current.seconds)
   switch_to(:replay)
 }
@@ -88,11 +109,17 @@ fn win() {
 pub fn turn_around() { @current.turn_around() }
 
 pub fn post_scarecrow() {
-  if not @current.post_scarecrow() {
+  if @current.post_scarecrow() {
+    sound.plant()
+  } else {
     toasts.show("Both scarecrows are posted. Walk up to one to take it back.")
   }
 }
 
 pub fn pick_up_scarecrow() {
-  if not @current.pick_up_scarecrow() { toasts.show("There’s no scarecrow within reach.") }
+  if @current.pick_up_scarecrow() {
+    sound.uproot()
+  } else {
+    toasts.show("There’s no scarecrow within reach.")
+  }
 }

@@ -1,0 +1,115 @@
+// The game's sounds, which are all made on the spot from tones and noise.
+import browser
+import math { pi }
+import storage
+
+import ./rules/field { Pose }
+import ./rules/grid { Edge }
+import ./rules/vector { Vector }
+
+data Speaker { context: AudioContext, noise: AudioBuffer }
+
+// `pan` runs from -1 on her left to 1 on her right. The times are in seconds.
+data Envelope { volume: F64, length: F64, delay: F64 = 0.0, attack: F64 = 0.01, pan: F64 = 0.0 }
+
+live mute_setting = storage.slot("muted", false)
+pub live is_muted = @mute_setting.value
+
+var speaker: Speaker? = none
+
+// A browser allows sound only after a click or a key press, so call this from one.
+pub fn wake() {
+  if @speaker is not none or not window.supports("AudioContext") { return }
+  samples = 65_536
+  noise = AudioBuffer(length: samples, sample_rate: 44_100)
+  noise.copy_to_channel(Random.bytes(samples).map(byte => F32(byte) / 127.5 - 1.0), 0)
+  @speaker = Speaker { context: AudioContext(), noise }
+}
+
+pub fn toggle() { @mute_setting.set(not @is_muted) }
+
+// She can hear which side a moving hedge is on, and roughly how near.
+pub fn rustle(listener: Pose, edge: Edge) {
+  (volume, pan) = heard_from(listener, Vector.of_edge(edge))
+  for burst in 0..4 {
+    delay = F64(burst) * 0.09 + F64(Random.below(60)) / 1000.0
+    hiss(2_200.0 + F64(Random.below(2_600)), Envelope {
+      volume: volume * 0.3,
+      length: 0.45,
+      delay,
+      attack: 0.05,
+      pan,
+    })
+  }
+}
+
+// The volume and the pan of a sound that's made at this place.
+fn heard_from(listener: Pose, place: Vector) -> (F64, F64) {
+  offset = place - Vector.of_point(listener.at)
+  sideways = offset.dot(Vector.along(listener.heading + pi / 2.0))
+  (1.0 / (1.0 + offset.dot(offset)), sideways / max(offset.length(), 0.5))
+}
+
+// The chime climbs one note higher for each lantern, and higher still at the gate.
+pub fn chime(progress: Int) {
+  for at, pitch in [440.0, 523.25, 659.25, 783.99, 880.0, 1_318.5][..progress + 2] {
+    tone(pitch, Envelope { volume: 0.16, length: 1.8, delay: F64(at) * 0.11 })
+  }
+}
+
+pub fn plant() {
+  tone(85.0, Envelope { volume: 0.5, length: 0.25 })
+  for at, pitch in [2_637.0, 3_136.0, 3_951.0] {
+    tone(pitch, Envelope { volume: 0.025, length: 0.9, delay: 0.1 + F64(at) * 0.07 })
+  }
+}
+
+pub fn uproot() { hiss(700.0, Envelope { volume: 0.4, length: 0.3 }) }
+
+pub fn gust() {
+  hiss(320.0, Envelope { volume: 0.12, length: 7.0, attack: 2.0, pan: anywhere() })
+}
+
+pub fn cricket() {
+  pan = anywhere()
+  for chirp in 0..3 {
+    tone(4_300.0, Envelope { volume: 0.008, length: 0.06, delay: F64(chirp) * 0.07, pan })
+  }
+}
+
+fn anywhere() -> F64 { F64(Random.below(201) - 100) / 100.0 }
+
+fn tone(pitch: F64, envelope: Envelope) {
+  if @speaker is some(speaker) and not @is_muted {
+    source = OscillatorNode(speaker.context, frequency: pitch)
+    play(speaker.context, source, source, envelope)
+  }
+}
+
+fn hiss(pitch: F64, envelope: Envelope) {
+  if @speaker is some(speaker) and not @is_muted {
+    source = AudioBufferSourceNode(speaker.context, buffer: speaker.noise, loop_value: true)
+    band = BiquadFilterNode(speaker.context, type: :bandpass, frequency: pitch)
+    source.connect(band)
+    play(speaker.context, source, band, envelope)
+  }
+}
+
+fn play(
+  context: AudioContext,
+  source: AudioScheduledSourceNode,
+  output: AudioNode,
+  envelope: Envelope,
+) {
+  start = context.current_time + envelope.delay
+  level = GainNode(context, gain: 0.0)
+  level.gain.set_value_at_time(0.0, start)
+  level.gain.linear_ramp_to_value_at_time(envelope.volume, start + envelope.attack)
+  level.gain.exponential_ramp_to_value_at_time(envelope.volume / 200.0, start + envelope.length)
+  panner = StereoPannerNode(context, pan: envelope.pan)
+  output.connect(level)
+  level.connect(panner)
+  panner.connect(context.destination)
+  source.start(start)
+  source.stop(start + envelope.length)
+}
