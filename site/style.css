@@ -20,7 +20,7 @@ main { color: var(--cream) }
 .first-person { position: fixed; inset: 0; width: 100%; height: 100% }
 
 .glass { border: 1px solid var(--rim); border-radius: 14px; background: #12112bd9; color: var(--cream) }
-button.glass:hover:enabled { background: #2b2752e6 }
+@media (hover: hover) { button.glass:hover:enabled { background: #2b2752e6 } }
 button.glass:disabled { color: #8d86a3; opacity: 1 }
 
 dialog { background: #1a1838; color: var(--cream) }
@@ -29,8 +29,12 @@ dialog { background: #1a1838; color: var(--cream) }
 .token.lantern.on { color: var(--flame); filter: drop-shadow(0 0 6px #ffb347aa) }
 .token.scarecrow.on { color: var(--frost) }
 
-/* Where there's room, toasts go in the sky, so that they don't hide the way ahead. */
-.toasts { --toasts-inset: auto 0 92px 0; margin-inline: auto }
-@media (min-width: 900px) { .toasts { --toasts-inset: 16px 0 auto 0 } }
-main:has(.replay) .toasts { display: none }
-.toast { border: 1px solid var(--rim); background: #12112bf2; color: var(--cream) }
+/* Toasts work as captions. Just the newest shows, up in the sky, and a drag goes through it. */
+.toasts { --toasts-inset: 16px 0 auto 0; margin-inline: auto }
+.toasts, .toast { pointer-events: none }
+.toast { border: 1px solid var(--rim); background: #12112be6; color: var(--cream); font: italic 1.1rem/1.3 var(--font-heading); text-align: center }
+.toast ~ .toast, .toast button, main:not(.walking) .toasts { display: none }
+
+@media (max-width: 1000px) { .toasts { --toasts-inset: auto 0 84px 0 } }
+@media (max-height: 440px) { .toasts { --toasts-inset: auto auto 16px 16px } }
+@media (max-width: 640px) { .toasts { --toasts-inset: 170px 0 auto 0 } }

@@ -17,7 +17,12 @@ fn press_key(event: KeyEvent) {
 }
 
 view Page() {
-  <main class="dark" on.keydown={press_key(event)} on.keyup={controls.release_key(event)}>
+  <main
+    class="dark"
+    class.walking={session.phase == :walking}
+    on.keydown={press_key(event)}
+    on.keyup={controls.release_key(event)}
+  >
     <FirstPerson/>
     match session.phase {
       :title => <Title/>

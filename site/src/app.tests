@@ -1,4 +1,4 @@
-import test_tabs { css, open_tab, role, wait }
+import test_tabs { css, open_blank_tab, open_tab, role, wait }
 
 import ./visits { enter_maze, picture }
 
@@ -40,4 +40,34 @@ test "going to another tab pauses the game" {
   tab.hide()
   tab.show()
   expect tab.is_visible("The corn is waiting")
+}
+
+test "every screen fits a phone, held either way, and no caption gets in a finger's way" {
+  set_time_limit(120s)
+  (width, height) = each((360, 740), (740, 360))
+  tab = open_blank_tab()
+  tab.add_touch_screen()
+  tab.resize(width, height)
+  tab.visit("/?maze=3")
+  expect not tab.overflows_horizontally(css(".title"))
+  tab.tap("Enter the maze")
+  tab.tap("Post scarecrow")
+  wait(100ms)
+  expect tab.texts(css(".toast")) == ["Frosted corn can’t move while the scarecrow watches it."]
+
+  boxes = tab.bounding_boxes(css(".hud .glass, .toast"))
+  expect boxes.all(box => box.x >= 0.0 and box.x + box.width <= F64(width))
+  expect boxes.all(box => boxes.count(other => other.overlaps(box)) == 1)
+
+  tab.tap("Pause")
+  tab.tap("Give up and see the replay")
+  expect not tab.overflows_horizontally(css(".replay"))
+  tab.tap("New maze")
+}
+
+test "random clicks and keys break nothing" {
+  set_time_limit(5m)
+  tab = enter_maze()
+  tab.set_frame_rate(2)
+  tab.run_random_steps(30)
 }

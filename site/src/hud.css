@@ -24,12 +24,18 @@
 
 @media (max-width: 640px) {
   .hud { inset: 10px }
-  .progress { flex-direction: column; align-items: start; gap: 6px }
+  .progress { flex-direction: column; align-items: start; gap: 6px; max-width: calc(100% - 190px) }
   .progress :global(.token) { height: 26px }
   .actions { gap: 6px }
-  .actions :global(button) { flex: 1; flex-direction: column; gap: 4px; padding: 10px 4px }
+  .actions :global(button) { flex: 1; flex-direction: column; gap: 4px; padding: 10px 4px; font-size: .85rem }
 }
 
 @media (max-width: 640px), (hover: none) {
   .hud :global(kbd) { display: none }
+}
+
+/* On a phone that's on its side, the buttons move under the thumb and leave the path clear. */
+@media (max-height: 440px) {
+  .actions { justify-content: end }
+  .actions :global(.label) { display: none }
 }

@@ -49,3 +49,9 @@ dd { margin: 0; font: 700 1.7rem var(--font-heading) }
   header { order: -1; text-align: center }
   h1 { font-size: 2rem }
 }
+
+@media (max-height: 440px) {
+  .side { gap: 8px }
+  h1 { font-size: 1.6rem }
+  header p { display: none }
+}

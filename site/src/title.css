@@ -16,7 +16,7 @@ h1 span { display: block; color: var(--flame) }
 
 .invitation { display: grid; gap: 14px; max-width: 26rem }
 p { margin: 0 }
-.lead { font: italic 1.4rem/1.25 var(--font-heading) }
+.lead { font: italic 1.35rem/1.25 var(--font-heading) }
 .flame { color: var(--flame) }
 .frost { color: var(--frost) }
 
@@ -41,6 +41,6 @@ p { margin: 0 }
   .title, .invitation { gap: 8px }
   .title { padding-block: 10px }
   h1 { font-size: 2rem }
-  h1 small, h1 span { display: inline }
+  h1 small, h1 span { display: inline; font: inherit }
   .lead { font-size: 1.15rem }
 }
