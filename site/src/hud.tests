@@ -82,3 +82,20 @@ test "the map shows a scarecrow's hedges in frost" {
   wait(1s)
   expect on_map(tab, 3.5, 5.0) == TestColor { r: 0x9f, g: 0xe3, b: 0xff, a: 255 }
 }
+
+test "a second finger can press a button while the first one steers" {
+  tab = enter_maze()
+  tab.finger_down(css(".drag-area"), 100.0, 260.0)
+  tab.finger_move(css(".drag-area"), 100.0, 200.0)
+  tab.finger_down("Post scarecrow", 20.0, 20.0, finger: 2)
+  tab.finger_up(finger: 2)
+  expect carried(tab) == 1
+}
+
+test "a tap or Enter on the button posts one scarecrow" {
+  tab = enter_maze()
+  tab.tap("Post scarecrow")
+  expect carried(tab) == 1
+  tab.press_in("Post scarecrow", "enter")
+  expect carried(tab) == 0
+}
