@@ -21,6 +21,9 @@ pub data Stalk { place: Vector, seed: Int, season: Season, is_in_shadow: Bool = 
 const stalk_height = 0.82
 const stalk_radius = 0.2
 
+// Beyond this depth the mist hides the back row, so there's no need to paint it.
+const back_row_depth = 4.0
+
 fn seed_of(edge: Edge) -> Int {
   ((edge.start.row * 16 + edge.start.column) * 3 + Int(edge.run)) * 200
 }
@@ -97,6 +100,7 @@ pub fn draw_thicket(stage: Stage, edge: Edge, season: Season) {
 pub fn draw_stalk(stage: Stage, shapes: [StalkShape], stalk: Stalk) {
   (pen, place, season) = (stage.pen, stalk.place, stalk.season)
   if not stage.camera.frames(place, stalk_radius) { return }
+  if stalk.is_in_shadow and stage.camera.depth(place) > back_row_depth { return }
 
   shape = shapes[(noise(stalk.seed + 2) * F64(shapes.size)).to_int_clamped(0, shapes.size - 1)]
   (foot, scale) = (stage.camera.project(place), stage.camera.scale(place) * stalk_height)
