@@ -35,7 +35,13 @@ pub fn run(chosen: Action) {
 // steering. A click that has no count comes from the keyboard.
 pub view ActionButton(does: Action, children: view(), ...button) {
   command = all.first_where(it => it.id == does) else return
-  <button type="button" aria-label={command.label} on.pointerdown={if event.button == 0 { run(does) }} on.click={if event.click_count == 0 { run(does) }} ...>
+  <button
+    type="button"
+    aria-label={command.label}
+    on.pointerdown={if event.button == 0 { run(does) }}
+    on.click={if event.click_count == 0 { run(does) }}
+    ...
+  >
     children()
     <span class="label">{command.label}</span>
     <shortcuts.KeyCaps keys={command.keys}/>

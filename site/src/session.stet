@@ -4,7 +4,7 @@ import widgets/toasts
 
 import ./controls
 import ./records
-import ./remarks { Remark }
+import ./remarks { Narrator }
 import ./rules/film { Film }
 import ./rules/game { Game, News }
 import ./rules/grid { Width }
@@ -23,9 +23,7 @@ pub var acreage = Acreage.field
 pub var current = Game(Acreage.field.width, 0)
 pub var recording = Film(@current)
 pub var is_record = false
-
-// Nothing is said twice in one game.
-var said = Set<Remark>()
+var narrator = Narrator {}
 
 // An address such as /?maze=12 chooses the first maze, so that two people can try the same one.
 var seed = router.query("maze")?.to_int() else new_seed()
@@ -38,7 +36,7 @@ pub fn start() {
   @current = Game(@acreage.width, @seed)
   @recording = Film(@current)
   @is_record = false
-  @said = Set<Remark>()
+  @narrator = Narrator {}
   sound.wake()
   switch_to(:walking)
 }
@@ -95,9 +93,7 @@ fn announce(news: News) {
   }
 
   if news.found_lantern { sound.chime(@current.lanterns_found()) }
-  for remark in remarks.fitting(@current, news) {
-    if @said.add(remark) { toasts.show(remark.text) }
-  }
+  if @narrator.remark(@current, news) is some(remark) { toasts.show(remark.text) }
 }
 
 fn win() {
