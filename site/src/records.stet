@@ -1,17 +1,21 @@
 // Her best time in each size of maze, which the browser keeps.
+import json { Json }
 import storage
 
 // The times are in whole seconds, and are listed by the name of the size.
-live saved = storage.slot("best-times", Map<Text, Int>())
+data BestTimes { seconds: Map<Text, Int> = Map() }
+BestTimes is Json
 
-pub fn best(size: Str) -> F64? { @saved.value.get(size).map(seconds => F64(seconds)) }
+live saved = storage.slot("best-times", BestTimes {})
+
+pub fn best(size: Str) -> F64? { @saved.value.seconds.get(size).map(seconds => F64(seconds)) }
 
 // Returns whether this beat an earlier time.
 pub fn submit(size: Str, seconds: F64) -> Bool {
   time = seconds.to_int_clamped()
   @saved.change(times => {
-    earlier = times.get(size) else time
-    times[size] = min(earlier, time)
+    earlier = times.seconds.get(size) else time
+    times.seconds[size] = min(earlier, time)
     time < earlier
   })
 }

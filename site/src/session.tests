@@ -57,7 +57,7 @@ fn play_to_the_gate(tab: BrowserTab) -> List<Text> {
 
 test "a whole game ends at the gate, and a quicker time becomes the record" {
   set_time_limit(5m)
-  tab = enter_patch(`{"patch": 500, "farm": 754}`)
+  tab = enter_patch(`{"seconds": {"patch": 500, "farm": 754}}`)
   figures = play_to_the_gate(tab)
   expect tab.is_visible("You’re out!") and tab.texts(css("dd")) == figures
   expect tab.is_visible("Your best time yet")
@@ -69,7 +69,7 @@ test "a whole game ends at the gate, and a quicker time becomes the record" {
 
 test "neither a slower time nor giving up changes the record" {
   set_time_limit(5m)
-  tab = enter_patch(`{"patch": 5}`)
+  tab = enter_patch(`{"seconds": {"patch": 5}}`)
   tab.click("Pause")
   tab.click("Give up and see the replay")
   tab.click("Same maze again")
