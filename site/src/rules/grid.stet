@@ -80,8 +80,6 @@ pub fn cells(width: Width) -> List<Cell> {
 
   var all = List<Cell>()
   for row in 0..width {
-    invariant every cell: Cell { all.has(cell) == (cell.column < width and cell.row < row) }
-
     for column in 0..width {
       invariant every cell: Cell {
         all.has(cell)
