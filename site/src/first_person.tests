@@ -22,3 +22,10 @@ test "the picture follows the window's size" {
   wait(100ms)
   expect tab.attribute(picture, "width") == "390" and tab.attribute(picture, "height") == "700"
 }
+
+test "the gap ahead shows bare earth, and the hedges beyond it hide the pink horizon" {
+  tab = enter_maze()
+  earth = tab.color_at(picture, 400.0, 400.0)
+  expect earth.r > earth.g > earth.b and earth.r > 70
+  for x in 240..=480 by 20 { expect tab.color_at(picture, F64(x), 250.0).b < 100 }
+}

@@ -1,5 +1,6 @@
 import test_tabs { BrowserTab, TestColor, css, role, wait }
 
+import ./rules/game { Game, Steering }
 import ./rules/vector { Vector }
 import ./visits { color_on, enter_maze, hold, picture }
 
@@ -98,4 +99,22 @@ test "a tap or Enter on the button posts one scarecrow" {
   expect carried(tab) == 1
   tab.press_in("Post scarecrow", "enter")
   expect carried(tab) == 0
+}
+
+test "the map doesn't give away a hedge that has gone behind her back" {
+  set_time_limit(120s)
+  tab = enter_maze()
+  tab.press("t")
+  var model = Game(7, 3)
+  for _ in 0..2 { _ = model.advance(Steering {}, 0.05) }
+  model.turn_around()
+  loop {
+    wait(50ms)
+    shift = model.advance(Steering {}, 0.05).shift else continue
+    if model.memory.glimpses.get(shift.opened)?.is_hedge != true { continue }
+    wait(200ms)
+    gone = Vector.of_edge(shift.opened)
+    expect on_map(tab, gone.x, gone.y).a > 150
+    return
+  }
 }

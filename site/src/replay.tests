@@ -1,6 +1,6 @@
 import test_tabs { BrowserTab, css, role, wait }
 
-import ./rules/game { Game, Steering }
+import ./rules/game { Game, News, Steering }
 import ./rules/grid
 import ./rules/vector { Vector }
 import ./visits { color_on, enter_maze, picture }
@@ -43,6 +43,24 @@ test "stepping through the replay shows each hedge where it really was" {
   tab.click("Next move")
   tab.click("Previous move")
   expect tab.texts(css(".moves"))[0].starts_with("Move 1 of") and shows_the_hedges_of(tab, model)
+}
+
+test "the replay marks a move in its legend's colors, and shows her and the lanterns" {
+  set_time_limit(120s)
+  var model = Game(7, 3), news = News {}
+  while news.shift is none { news = model.advance(Steering {}, 0.05) }
+  shift = news.shift else panic("the loop waits for one")
+
+  tab = open_replay()
+  tab.click("Next move")
+  wait(150ms)
+  vanished = color_on(tab, overhead_picture, 7, Vector.of_edge(shift.opened))
+  grown = color_on(tab, overhead_picture, 7, Vector.of_edge(shift.closed))
+  expect vanished.r > vanished.b > vanished.g and grown.g > grown.b > grown.r
+  expect color_on(tab, overhead_picture, 7, Vector { x: 3.5, y: 6.5 }).b == 255
+  for cell in model.lost_lanterns {
+    expect color_on(tab, overhead_picture, 7, Vector.middle_of(cell)).r == 255
+  }
 }
 
 test "the replay plays at the chosen speed, stops at its end, and can start over" {

@@ -75,6 +75,8 @@ pub fn Game.pick_up_scarecrow(edit self) -> Bool {
 
 // Starts a quick half turn, unless she's already making one.
 pub fn Game.turn_around(edit self) {
+  claim identical(@field.maze, old @field.maze)
+
   if @about_face_left == 0.0 { @about_face_left = pi }
 }
 

@@ -67,3 +67,40 @@ test "the corn moves about once a second, and never where a plain ray caster can
 
   expect (F64(shifts) / state.seconds).is_near(1.0, 0.25)
 }
+
+// Whether an edge changes while she stands still for a minute.
+fn Game.lets_change(edit self, edge: Edge) -> Bool {
+  was_hedge = @field.maze.plan.is_hedge(edge)
+  for _ in 0..600 {
+    @play(Steering {}, 1)
+    if @field.maze.plan.is_hedge(edge) != was_hedge { return true }
+  }
+
+  false
+}
+
+test "a hedge that she's walked up to opens behind her back, unless a scarecrow watches it" {
+  (turns_away, posts) = (each(false, true), each(false, true))
+  var state = Game(7, 3)
+  state.play(Steering { walk: 1.0 }, 9)
+  hedge = state.field.player.at.cell().edge(:north)
+  expect state.field.maze.plan.is_hedge(hedge)
+  if posts { expect state.post_scarecrow() }
+  if turns_away { state.turn_around() }
+  expect state.lets_change(hedge) == (turns_away and not posts)
+}
+
+// She walks one cell in from the gate, and waits.
+fn loses_the_way_home(seed: Int, is_backward: Bool) -> Bool {
+  var state = Game(7, seed)
+  if is_backward { state.turn_around() }
+  state.play(Steering {}, 4)
+  state.play(Steering { walk: if is_backward { -1.0 } else { 1.0 } }, 8)
+  state.lets_change(state.field.maze.plan.gate_cell().edge(:north))
+}
+
+test "the way that she came stays open if she walks backward, and may close if she doesn't" {
+  seeds = List.filled_by(12, seed => seed)
+  expect not seeds.any(seed => loses_the_way_home(seed, true))
+  expect seeds.any(seed => loses_the_way_home(seed, false))
+}
