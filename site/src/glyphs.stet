@@ -1,4 +1,4 @@
-// The two icons that Lucide doesn't have.
+// Two icons that match the game's own lanterns and scarecrows.
 
 pub view LanternGlyph(is_lit: Bool) {
   <svg class="token lantern" class.on={is_lit} viewBox="0 0 18 24" aria-hidden="true">

@@ -1,9 +1,8 @@
-// The scene behind the title: an avenue of corn, where a scarecrow stands between her and a
-// lantern.
+// The scene behind the title: an avenue of corn, with a scarecrow and a lantern.
 import math { pi }
 
 import ./rules/field { Field }
-import ./rules/grid { Cell, Edge }
+import ./rules/grid { Cell }
 import ./rules/maze { Maze }
 import ./rules/plan { Plan }
 import ./rules/walking { longest_step }
@@ -14,20 +13,17 @@ pub const lanterns = [
   Cell { column: 6, row: 0 },
 ]
 
-pub fn arrange() -> Field {
-  var hedges = Set<Edge>()
-  for row in 0..7 {
-    if row != 3 { hedges.add(Cell { column: 3, row }.edge(:west)) }
-    if row < 5 {
-      hedges.add(Cell { column: 3, row }.edge(:east))
-    } else {
-      hedges.add(Cell { column: 4, row }.edge(:east))
-    }
-  }
+// It runs north from the gate, and has a clearing on the right for the scarecrow.
+fn avenue() -> Maze {
+  var hedges = Set.of([Cell { column: 4, row: 5 }.edge(:north)])
+  for row in [0, 1, 2, 4, 5, 6] { hedges.add(Cell { column: 3, row }.edge(:west)) }
+  for row in [0, 2, 3, 4] { hedges.add(Cell { column: 3, row }.edge(:east)) }
+  for row in [5, 6] { hedges.add(Cell { column: 4, row }.edge(:east)) }
+  Maze.from_plan(Plan { width: 7, hedges }) else panic("each side has a gap")
+}
 
-  hedges.add(Cell { column: 4, row: 5 }.edge(:north))
-  hedges.swap_remove(Cell { column: 3, row: 1 }.edge(:east))
-  var world = Field(Maze.from_plan(Plan { width: 7, hedges }) else panic("each side has a gap"))
+pub fn arrange() -> Field {
+  var world = Field(avenue())
 
   // She walks out, posts the scarecrow facing back the way she came, and returns.
   world.turn(0.45)
