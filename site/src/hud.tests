@@ -26,6 +26,25 @@ test "a scarecrow frosts the ground that it faces, until it's picked up" {
   expect carried(tab) == 2 and tab.color_at(picture, 410.0, 380.0) == bare
 }
 
+// How much bluer than green the corn ahead is, on average.
+fn blueness(tab: BrowserTab) -> Int {
+  var total = 0
+  for x in 200..260 by 6 {
+    pixel = tab.color_at(picture, F64(x), 300.0)
+    total += pixel.b - pixel.g
+  }
+
+  total / 10
+}
+
+test "the corn is green until a scarecrow faces it" {
+  tab = enter_maze()
+  expect blueness(tab) < 5
+  tab.press("space")
+  wait(100ms)
+  expect blueness(tab) > 20
+}
+
 test "holding Space posts just one scarecrow, and a third is refused" {
   tab = enter_maze()
   tab.key_down("space")
