@@ -87,6 +87,12 @@ pub fn Field.watched_edges(self) -> Set<Edge> {
   edges
 }
 
+// Neither the player nor a scarecrow stands where a hedge on this edge would.
+pub spec fn is_clear_of_everyone(field: Field, edge: Edge) -> Bool {
+  not walking.is_in_the_way(field.player.at, edge)
+    and every pose in field.scarecrows { not walking.is_in_the_way(pose.at, edge) }
+}
+
 fn Field.is_stood_in(self, edge: Edge) -> Bool {
   walking.stands_in(@player.at, edge) or @scarecrows.any(pose => walking.stands_in(pose.at, edge))
 }
@@ -94,7 +100,7 @@ fn Field.is_stood_in(self, edge: Edge) -> Bool {
 // Makes the shift if the rules allow it, and returns whether it did.
 pub fn Field.shift(edit self, shift: Shift) -> Bool {
   claim if result {
-    is_one_swap(old @maze.plan, @maze.plan, shift)
+    is_one_swap(old @maze.plan, @maze.plan, shift) and is_clear_of_everyone(self, shift.closed)
   } else {
     identical(@maze, old @maze)
   }

@@ -55,6 +55,22 @@ test "a hedge doesn't grow where she's standing" {
   expect field.shift(shift)
 }
 
+test "a hedge doesn't grow on either scarecrow, even at its back" {
+  shift = Shift { opened: cell(1, 1).edge(:north), closed: cell(1, 2).edge(:west) }
+  var field = Field(small_maze())
+  field.turn(pi)
+  if each(false, true) { expect field.post() }
+  field.turn(pi / 2.0)
+  expect field.post()
+  field.turn(pi)
+
+  // Nobody sees either place, so all that stops the shift is where the scarecrow stands.
+  expect not field.watched_edges().has(shift.opened) and not field.watched_edges().has(shift.closed)
+  expect not field.shift(shift)
+  while field.pick_up() {}
+  expect field.shift(shift)
+}
+
 test "she has two scarecrows, and no more" {
   var field = Field(small_maze())
   expect [field.pick_up(), field.post(), field.post(), field.post()] == [false, true, true, false]

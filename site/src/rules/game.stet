@@ -2,7 +2,7 @@
 import math { pi }
 import random { Rng }
 
-import ./field { Field, looks_the_same }
+import ./field { Field, is_clear_of_everyone, looks_the_same }
 import ./geometry { center }
 import ./grid { Cell, Edge, Width }
 import ./maze { Shift, is_one_swap }
@@ -87,6 +87,8 @@ pub fn Game.advance(edit self, steering: Steering, elapsed: F64) -> News {
     some(shift) => is_one_swap(old @field.maze.plan, @field.maze.plan, shift)
     none => identical(@field.maze, old @field.maze)
   }
+
+  claim if result.shift is some(shift) { is_clear_of_everyone(@field, shift.closed) }
 
   if @is_won or elapsed <= 0.0 { return News {} }
   time = min(elapsed, longest_frame)

@@ -1,5 +1,5 @@
 // Moving about without going through the corn.
-import ./geometry { Point }
+import ./geometry { Point, cell_size }
 import ./grid { Edge, Side }
 import ./plan { Plan }
 import ./vector { Vector }
@@ -49,10 +49,17 @@ pub fn room(at: Vector, cell: grid.Cell, side: Side) -> F64 {
   0.5 - (at - Vector.middle_of(cell)).dot(outward(side))
 }
 
+// Whether a point is level with some part of an edge, and within 0.35 cells of it on either side.
+pub spec fn is_in_the_way(point: Point, edge: Edge) -> Bool {
+  (east, south) = (point.x - edge.start.column * cell_size, point.y - edge.start.row * cell_size)
+  (along, across) = if edge.run == :east { (east, south) } else { (south, east) }
+  0 <= along < cell_size and 100 * across.abs() <= 35 * cell_size
+}
+
 // Whether a hedge on this edge would grow on top of someone who stands at `point`.
 pub fn stands_in(point: Point, edge: Edge) -> Bool {
+  claim if is_in_the_way(point, edge) { result }
+
   here = point.cell()
-  Side.all.any(
-    side => here.edge(side) == edge and room(Vector.of_point(point), here, side) < clearance
-  )
+  Side.all.any(side => here.edge(side) == edge and point.distance_to_side(side) < clearance)
 }

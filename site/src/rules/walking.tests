@@ -29,7 +29,7 @@ test "someone stands in a gap only when she's near it" {
   expect stands_in(Point { x: 15_000, y: each(17_000, 20_000, 23_000) }, gap)
 }
 
-test "a long wander never brushes a hedge" (seed: u32) {
+test "a long wander never brushes a hedge, or a corner where one could grow" (seed: u32) {
   var rng = random.new(seed)
   layout = planting.plant(5, edit rng).plan
   var at = center(layout.gate_cell()), heading = 0.0
@@ -39,5 +39,8 @@ test "a long wander never brushes a hedge" (seed: u32) {
     for side in Side.all.filter(side => layout.is_hedge(at.cell().edge(side))) {
       expect room(Vector.of_point(at), at.cell(), side) > 0.33
     }
+
+    place = Vector.of_point(at)
+    expect (place - Vector { x: place.x.round(), y: place.y.round() }).length() > 0.33
   }
 }
