@@ -37,6 +37,8 @@ pub type Field {
 }
   claim @scarecrows.size <= scarecrow_count
   claim @maze.plan.has_cell(@player.at.cell())
+  claim every method except [shift] { identical(@maze, old @maze) }
+  claim every method except [post, pick_up] { identical(@scarecrows, old @scarecrows) }
 
 // She starts just inside the gate, with her back to it.
 pub fn Field.new(take planted: Maze) -> Field {
@@ -137,10 +139,17 @@ pub fn Field.step(edit self, distance: F64) {
 
 pub fn Field.carried(self) -> Int { scarecrow_count - @scarecrows.size }
 
+// There's one more scarecrow, which faces the way that she does, and the others are as they were.
+pub spec fn is_one_posted(before: Field, after: Field) -> Bool {
+  after.scarecrows.last() is some(posted)
+    and identical(after.scarecrows, before.scarecrows + [posted])
+    and identical(posted.heading, before.player.heading)
+}
+
 // Plants a scarecrow a little ahead of her, facing the way that she does.
 pub fn Field.post(edit self) -> Bool {
   claim result == (old @carried() > 0)
-  claim identical(@maze, old @maze)
+  claim if result { is_one_posted(old self, self) } else { identical(self, old self) }
 
   if @carried() == 0 { return false }
   var pose = @player
@@ -167,8 +176,23 @@ fn Field.can_reach(self, point: Point) -> Bool {
     and @maze.plan.distances(here).get(point.cell()) == here.steps_to(point.cell())
 }
 
+// The point is near her, and she could walk to its cell as directly as if there were no hedges.
+spec fn is_within_reach(field: Field, point: Point) -> Bool {
+  (here, there) = (field.player.at.cell(), point.cell())
+  point.distance_to(field.player.at) <= arms_reach
+    and can_walk(field.maze.plan, there, here, here.steps_to(there))
+}
+
+// One scarecrow that was within her reach has gone, and the others are as they were.
+pub spec fn is_one_picked_up(before: Field, after: Field) -> Bool {
+  any at, pose in before.scarecrows {
+    is_within_reach(before, pose.at)
+      and identical(after.scarecrows, before.scarecrows[..at] + before.scarecrows[at + 1..])
+  }
+}
+
 pub fn Field.pick_up(edit self) -> Bool {
-  claim identical(@maze, old @maze)
+  claim if result { is_one_picked_up(old self, self) } else { identical(self, old self) }
 
   _ = @scarecrows.remove(@scarecrow_in_reach() else return false)
   true

@@ -91,3 +91,26 @@ test "she can't reach a scarecrow through a hedge" {
   expect field.player.at.distance_to(field.scarecrows[0].at) < arms_reach
   expect not field.pick_up()
 }
+
+test "a scarecrow is posted 0.7 cells ahead, and can be picked up from 0.8 but not from 0.9" {
+  var field = Field(small_maze())
+  expect field.post()
+  expect field.scarecrows == [Pose { at: Point { x: 15_000, y: 18_000 }, heading: 0.0 }]
+  field.walk(-1)
+  expect field.scarecrow_in_reach() == 0
+  expect field.pick_up()
+
+  field.walk(2)
+  expect field.post()
+  field.walk(-2)
+  expect not field.pick_up()
+}
+
+test "of two scarecrows in reach, she picks up the nearer, whichever was posted first" {
+  var field = Field(small_maze())
+  field.turn(each(0.0, pi))
+  expect field.post()
+  field.turn(pi)
+  expect field.post() and field.pick_up()
+  expect field.scarecrows.map(pose => pose.at.cell()) == [cell(1, 1)]
+}

@@ -2,7 +2,7 @@
 import math { pi }
 import random { Rng }
 
-import ./field { Field, is_clear_of_everyone, looks_the_same }
+import ./field { Field, is_clear_of_everyone, is_one_picked_up, is_one_posted, looks_the_same }
 import ./geometry { center }
 import ./grid { Cell, Edge, Width }
 import ./maze { Shift, is_one_swap }
@@ -49,6 +49,12 @@ pub type Game {
 }
   // The gate lets nobody out while a lantern is still lost.
   claim if @is_won { @lost_lanterns.is_empty() }
+  // Only a frame changes the maze.
+  claim every pub method except [advance] { identical(@field.maze, old @field.maze) }
+  // A scarecrow stays where it was posted, facing the same way, until it's picked up.
+  claim every method except [post_scarecrow, pick_up_scarecrow] {
+    identical(@field.scarecrows, old @field.scarecrows)
+  }
 
 pub fn Game.new(width: Width, seed: Int) -> Game {
   var rng = random.new(seed)
@@ -62,21 +68,20 @@ pub fn Game.new(width: Width, seed: Int) -> Game {
 pub fn Game.lanterns_found(self) -> Int { lantern_count - @lost_lanterns.size }
 
 pub fn Game.post_scarecrow(edit self) -> Bool {
-  claim identical(@field.maze, old @field.maze)
+  claim result == (old @field.carried() > 0)
+  claim if result { is_one_posted(old @field, @field) } else { identical(self, old self) }
 
   @field.post()
 }
 
 pub fn Game.pick_up_scarecrow(edit self) -> Bool {
-  claim identical(@field.maze, old @field.maze)
+  claim if result { is_one_picked_up(old @field, @field) } else { identical(self, old self) }
 
   @field.pick_up()
 }
 
 // Starts a quick half turn, unless she's already making one.
 pub fn Game.turn_around(edit self) {
-  claim identical(@field.maze, old @field.maze)
-
   if @about_face_left == 0.0 { @about_face_left = pi }
 }
 
