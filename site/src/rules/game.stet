@@ -7,6 +7,7 @@ import ./geometry { center }
 import ./grid { Cell, Edge, Width }
 import ./maze { Shift, is_one_swap }
 import ./memory { Memory }
+import ./plan { can_walk }
 import ./planting
 import ./restless
 import ./sight { look }
@@ -47,8 +48,10 @@ pub type Game {
   next_shift_at: F64 = time_between_shifts,
   rng: Rng,
 }
-  // The gate lets nobody out while a lantern is still lost.
+  // The gate lets nobody out while a lantern is still lost, and there's no other way out.
   claim if @is_won { @lost_lanterns.is_empty() }
+  claim if @is_won { @field.player.at.cell() == @field.maze.plan.gate_cell() }
+  claim every cell in @lost_lanterns { @field.maze.plan.has_cell(cell) }
   // Only a frame changes the maze.
   claim every pub method except [advance] { identical(@field.maze, old @field.maze) }
   // A scarecrow stays where it was posted, facing the same way, until it's picked up.
@@ -56,7 +59,16 @@ pub type Game {
     identical(@field.scarecrows, old @field.scarecrows)
   }
 
+pub proof fn no_lantern_is_shut_in(game: Game) {
+  spec plan = game.field.maze.plan
+  claim every cell in game.lost_lanterns {
+    any steps: Int { can_walk(plan, cell, plan.gate_cell(), steps) }
+  }
+}
+
 pub fn Game.new(width: Width, seed: Int) -> Game {
+  claim result.lost_lanterns.size == lantern_count
+
   var rng = random.new(seed)
   planted = planting.plant(width, edit rng)
   lost_lanterns = planting.lantern_cells(width, edit rng)
@@ -64,6 +76,8 @@ pub fn Game.new(width: Width, seed: Int) -> Game {
   _ = game.look_about()
   game
 }
+
+spec fn Game.her_cell(self) -> Cell { @field.player.at.cell() }
 
 pub fn Game.lanterns_found(self) -> Int { lantern_count - @lost_lanterns.size }
 
@@ -95,6 +109,22 @@ pub fn Game.advance(edit self, steering: Steering, elapsed: F64) -> News {
 
   claim if result.shift is some(shift) { is_clear_of_everyone(@field, shift.closed) }
 
+  // A lantern is found only from its own cell, and she can't stand by one without finding it.
+  claim if result.found_lantern {
+    (old @lost_lanterns).has(@her_cell())
+      and @lost_lanterns == (old @lost_lanterns).filter(cell => cell != @her_cell())
+  } else {
+    @lost_lanterns == old @lost_lanterns
+  }
+
+  claim if elapsed > 0.0 and center(@her_cell()).distance_to(@field.player.at) <= 0.5 {
+    not @lost_lanterns.has(@her_cell())
+  }
+
+  // With every lantern the gate does let her out, and then the game stands still.
+  claim if elapsed > 0.0 and @lost_lanterns.is_empty() and @is_at_gate() { @is_won }
+  claim if old @is_won { identical(self, old self) }
+
   if @is_won or elapsed <= 0.0 { return News {} }
   time = min(elapsed, longest_frame)
   @seconds += time
@@ -105,6 +135,7 @@ pub fn Game.advance(edit self, steering: Steering, elapsed: F64) -> News {
 }
 
 fn Game.move(edit self, steering: Steering, time: F64) {
+  proved require not @is_won
   claim identical(@field.maze, old @field.maze)
 
   @motion += (steering - @motion) * min(time / easing_time, 1.0)
@@ -118,11 +149,11 @@ fn Game.move(edit self, steering: Steering, time: F64) {
   @field.step(@motion.walk * speed * time / 2.0)
 }
 
-// Takes any lantern that's in reach, and returns whether there was one. With all three, she can
-// leave.
+// Takes the lantern in her cell if it's in reach, and returns whether she did. With all three, she
+// can leave.
 fn Game.gather(edit self) -> Bool {
   (at, lost) = (@field.player.at, @lost_lanterns.size)
-  @lost_lanterns.retain(cell => center(cell).distance_to(at) > lantern_reach)
+  @lost_lanterns.retain(cell => cell != at.cell() or center(cell).distance_to(at) > lantern_reach)
   @is_won = @lost_lanterns.is_empty() and @is_at_gate()
   @lost_lanterns.size < lost
 }

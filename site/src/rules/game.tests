@@ -1,5 +1,6 @@
 import ./autopilot
 import ./sight
+import ./sketches { cell, small_maze }
 
 fn Game.play(edit self, steering: Steering, frames: Int) {
   for _ in 0..frames { _ = @advance(steering, 0.1) }
@@ -25,6 +26,49 @@ test "the gate stays shut while the lanterns are lost" {
   var state = Game(5, 1)
   state.play(Steering { walk: -1.0 }, 10)
   expect state.is_at_gate() and not state.is_won
+}
+
+fn small_game(lost_lanterns: [Cell]) -> Game {
+  Game { field: Field(small_maze()), lost_lanterns, rng: random.new(1) }
+}
+
+// Goes an exact distance, which steering can't, and then plays one frame.
+fn Game.walk(edit self, hundredths: Int) -> News {
+  for _ in 0..hundredths { @field.step(0.01) }
+  @advance(Steering {}, 0.01)
+}
+
+test "a lantern isn't found through a hedge" {
+  var state = small_game([cell(2, 2)])
+  state.field.turn(pi / 2.0)
+  expect not state.walk(100).found_lantern and state.lost_lanterns == [cell(2, 2)]
+}
+
+test "a lantern is found as she enters its cell, and not from the line before it" {
+  var state = small_game([cell(0, 0), cell(1, 1), cell(2, 2)])
+  expect not state.walk(50).found_lantern
+  expect state.field.player.at.y == 20_000 and state.field.player.at.cell() == cell(1, 2)
+  expect state.walk(1).found_lantern and state.lost_lanterns == [cell(0, 0), cell(2, 2)]
+  expect not state.walk(1).found_lantern and state.lanterns_found() == 1
+}
+
+test "with every lantern, she wins by walking up to the gate, and not just into its cell" {
+  var state = small_game([])
+  state.field.turn(pi)
+  _ = state.walk(4)
+  expect not state.is_won
+  _ = state.walk(2)
+  expect state.is_won
+}
+
+test "the border beside the gate is no way out" {
+  var state = small_game([])
+  for _ in 0..2 {
+    state.field.turn(-pi / 2.0)
+    _ = state.walk(100)
+  }
+
+  expect state.field.player.at == geometry.Point { x: 5_000, y: 26_400 } and not state.is_won
 }
 
 test "turning around is half a turn, even if it's asked for twice" {

@@ -42,6 +42,7 @@ fn cut(edit layout: Plan, cell: Cell, side: Side) -> Cell {
 // One lantern is lost along each of the three borders that have no gate.
 pub fn lantern_cells(width: Width, edit rng: Rng) -> List<Cell> {
   require width >= 5
+  claim every cell in result { cell.column < width and cell.row < width }
 
   [
     Cell { column: 0, row: 1 + rng.below(width - 2) },
