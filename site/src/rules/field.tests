@@ -106,6 +106,12 @@ test "a scarecrow is posted 0.7 cells ahead, and can be picked up from 0.8 but n
   expect not field.pick_up()
 }
 
+test "a scarecrow that's posted at a hedge stays on her side of it" {
+  var field = Field(small_maze())
+  field.turn(pi / 2.0)
+  expect field.post() and field.scarecrows[0].at == Point { x: 16_400, y: 25_000 }
+}
+
 test "of two scarecrows in reach, she picks up the nearer, whichever was posted first" {
   var field = Field(small_maze())
   field.turn(each(0.0, pi))

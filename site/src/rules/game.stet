@@ -52,8 +52,14 @@ pub type Game {
   claim if @is_won { @lost_lanterns.is_empty() }
   claim if @is_won { @field.player.at.cell() == @field.maze.plan.gate_cell() }
   claim every cell in @lost_lanterns { @field.maze.plan.has_cell(cell) }
-  // Only a frame changes the maze.
-  claim every pub method except [advance] { identical(@field.maze, old @field.maze) }
+  // Only a frame changes the maze, moves her, finds a lantern, wins or takes any time.
+  claim every pub method except [advance] {
+    identical(@field.maze, old @field.maze)
+      and identical(@field.player, old @field.player)
+      and @lost_lanterns == old @lost_lanterns
+      and @is_won == old @is_won
+      and identical(@seconds, old @seconds)
+  }
   // A scarecrow stays where it was posted, facing the same way, until it's picked up.
   claim every method except [post_scarecrow, pick_up_scarecrow] {
     identical(@field.scarecrows, old @field.scarecrows)
@@ -109,6 +115,9 @@ pub fn Game.advance(edit self, steering: Steering, elapsed: F64) -> News {
 
   claim if result.shift is some(shift) { is_clear_of_everyone(@field, shift.closed) }
 
+  // She gets where she is by way of gaps, and never through a hedge.
+  claim can_walk(old @field.maze.plan, old @her_cell(), @her_cell(), 2)
+
   // A lantern is found only from its own cell, and she can't stand by one without finding it.
   claim if result.found_lantern {
     (old @lost_lanterns).has(@her_cell())
@@ -137,6 +146,7 @@ pub fn Game.advance(edit self, steering: Steering, elapsed: F64) -> News {
 fn Game.move(edit self, steering: Steering, time: F64) {
   proved require not @is_won
   claim identical(@field.maze, old @field.maze)
+  claim can_walk(@field.maze.plan, old @her_cell(), @her_cell(), 2)
 
   @motion += (steering - @motion) * min(time / easing_time, 1.0)
   whirl = min(@about_face_left, about_face_speed * time)
