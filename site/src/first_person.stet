@@ -19,7 +19,7 @@ fn animate(canvas: HTMLCanvasElement) {
     if session.phase == :title {
       scene.draw(pen, size, shapes, avenue, poster.lanterns, last_frame / 1000.0)
     } else if session.phase != :replay {
-      state = session.current
+      state = session.current.game
       scene.draw(pen, size, shapes, state.field, state.lost_lanterns, state.seconds)
     }
 
@@ -39,7 +39,7 @@ pub view FirstPerson() {
       if session.phase == :title {
         "A scarecrow in the corn at night"
       } else {
-        words.surroundings(session.current.field)
+        words.surroundings(session.current.game.field)
       }
     }
     on.mount={await animate(element)}

@@ -13,7 +13,7 @@ import ./surface
 import ./words
 
 pub view Hud() {
-  found = session.current.lanterns_found()
+  found = session.current.game.lanterns_found()
 
   // The key makes the flash play again for each lantern.
   if found > 0 { <div class="flash" key={found}></div> }
@@ -47,7 +47,7 @@ view Progress(found: Int) {
     </div>
     <div>
       <p role="status">{words.goal(lantern_count - found)}</p>
-      <p role="timer">{words.clock(session.current.seconds)}</p>
+      <p role="timer">{words.clock(session.current.game.seconds)}</p>
     </div>
   </div>
 }
@@ -55,7 +55,7 @@ view Progress(found: Int) {
 fn animate_map(canvas: HTMLCanvasElement) {
   pen = canvas.get_context("2d") else return
   loop {
-    memory_map.draw(pen, surface.fit(pen), session.current)
+    memory_map.draw(pen, surface.fit(pen), session.current.game)
     _ = await Window.next_frame()
   }
 }
@@ -68,7 +68,7 @@ view MemoryMap() {
 }
 
 view Actions() {
-  carried = session.current.field.carried()
+  carried = session.current.game.field.carried()
 
   <div class="actions">
     <ActionButton does={:post} class="glass" disabled={carried == 0}>
@@ -79,7 +79,7 @@ view Actions() {
     <ActionButton
       does={:pick_up}
       class="glass"
-      disabled={session.current.field.scarecrow_in_reach() is none}
+      disabled={session.current.game.field.scarecrow_in_reach() is none}
     >
       <Icon name={icons.hand}/>
     </ActionButton>

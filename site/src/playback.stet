@@ -14,7 +14,7 @@ pub fn restart() {
 
 pub fn toggle() {
   // The slider rounds its value, so its right end can be a hair short of the film's.
-  is_at_end = @seconds.is_near(session.recording.length(), 0.001)
+  is_at_end = @seconds.is_near(session.current.film.length(), 0.001)
   if is_at_end { restart() } else { @is_playing = not @is_playing }
 }
 
@@ -23,13 +23,13 @@ pub fn seek(time: F64) {
   @is_playing = false
 }
 
-pub fn next_move() { seek(session.recording.move_after(@seconds)) }
-pub fn previous_move() { seek(session.recording.move_before(@seconds)) }
+pub fn next_move() { seek(session.current.film.move_after(@seconds)) }
+pub fn previous_move() { seek(session.current.film.move_before(@seconds)) }
 
 pub fn set_speed(times: Int) { @speed = times }
 
 pub fn advance(elapsed: F64) {
   if not @is_playing { return }
   @seconds += elapsed * F64(@speed)
-  if @seconds >= session.recording.length() { seek(session.recording.length()) }
+  if @seconds >= session.current.film.length() { seek(session.current.film.length()) }
 }

@@ -5,9 +5,9 @@ import widgets/toasts
 import ./controls
 import ./records
 import ./remarks { Narrator }
-import ./rules/film { Film }
-import ./rules/game { Game, News }
+import ./rules/game { News }
 import ./rules/grid { Width }
+import ./rules/outing { Outing }
 import ./sound
 
 pub table Acreage | label: Str | width: Width {
@@ -20,8 +20,7 @@ pub type Phase = title | walking | paused | replay
 
 pub var phase = Phase.title
 pub var acreage = Acreage.field
-pub var current = Game(Acreage.field.width, 0)
-pub var recording = Film(@current)
+pub var current = Outing(Acreage.field.width, 0)
 pub var is_record = false
 var narrator = Narrator {}
 
@@ -33,8 +32,7 @@ fn new_seed() -> Int { Random.below(1_000_000) }
 pub fn choose(size: Acreage) { @acreage = size }
 
 pub fn start() {
-  @current = Game(@acreage.width, @seed)
-  @recording = Film(@current)
+  @current = Outing(@acreage.width, @seed)
   @is_record = false
   @narrator = Narrator {}
   sound.wake()
@@ -81,24 +79,23 @@ task night_noises {
 pub fn advance(seconds: F64) {
   if @phase != :walking { return }
   news = @current.advance(controls.steering(), seconds)
-  @recording.record(@current, news.shift)
   announce(news)
-  if @current.is_won { win() }
+  if @current.game.is_won { win() }
 }
 
 fn announce(news: News) {
   if news.shift is some(shift) {
-    sound.rustle(@current.field.player, shift.opened)
-    sound.rustle(@current.field.player, shift.closed)
+    sound.rustle(@current.game.field.player, shift.opened)
+    sound.rustle(@current.game.field.player, shift.closed)
   }
 
-  if news.found_lantern { sound.chime(@current.lanterns_found()) }
-  if @narrator.remark(@current, news) is some(remark) { toasts.show(remark.text) }
+  if news.found_lantern { sound.chime(@current.game.lanterns_found()) }
+  if @narrator.remark(@current.game, news) is some(remark) { toasts.show(remark.text) }
 }
 
 fn win() {
   sound.chime(game.lantern_count + 1)
-  @is_record = records.submit(@acreage.name, @current.seconds)
+  @is_record = records.submit(@acreage.name, @current.game.seconds)
   switch_to(:replay)
 }
 

@@ -1,7 +1,7 @@
 import test_tabs { BrowserTab, css, open_blank_tab, role, wait }
 
 import ./rules/autopilot
-import ./rules/game { Steering }
+import ./rules/game { Game, Steering }
 import ./words
 
 with test_tabs

@@ -1,15 +1,15 @@
 import ./autopilot
+import ./outing { Outing }
 
 test "the film has the true maze at every moment, and the true gazes at every move" {
-  var state = Game(5, each(1, 2)), history = List<(Game, Bool)>()
-  var recording = Film(state)
-  while state.seconds < 8.0 {
-    if history.size == 200 { _ = state.post_scarecrow() }
-    shift = state.advance(autopilot.steer(state), 1.0 / 60.0).shift
-    recording.record(state, shift)
-    history.push((state, shift is not none))
+  var played = Outing(5, each(1, 2)), history = List<(Game, Bool)>()
+  while played.game.seconds < 8.0 {
+    if history.size == 200 { _ = played.post_scarecrow() }
+    shift = played.advance(autopilot.steer(played.game), 1.0 / 60.0).shift
+    history.push((played.game, shift is not none))
   }
 
+  recording = played.film
   var moves = 0, last_move = 0.0
   for (then, has_shifted) in history {
     frame = recording.frames[recording.index_at(then.seconds)]
