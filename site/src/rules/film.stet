@@ -2,62 +2,98 @@
 import ./field { Pose }
 import ./game { Game }
 import ./grid { Cell }
-import ./maze { Shift }
+import ./maze { Shift, is_one_swap }
 import ./plan { Plan }
 
 const seconds_between_frames = 0.04
 
-// The frames between two shifts share one plan.
+// The frames between two shifts share one plan. `moves_made` counts the shifts so far.
 pub data Frame {
   seconds: F64,
   plan: Frozen<Plan>,
   player: Pose,
   scarecrows: List<Pose>,
   lost_lanterns: List<Cell>,
+  moves_made: Size,
+}
+
+pub spec fn Frame.shows(self, state: Game) -> Bool {
+  identical(@seconds, state.seconds)
+    and identical(@plan.value, state.field.maze.plan)
+    and identical(@player, state.field.player)
+    and identical(@scarecrows, state.field.scarecrows)
+    and @lost_lanterns == state.lost_lanterns
 }
 
 pub data Move { seconds: F64, shift: Shift }
 
 pub type Film { pub readonly frames: List<Frame>, pub readonly moves: List<Move> = [] }
   claim not @frames.is_empty()
+  // The moves are just the changes from each frame's maze to the next, in order.
+  claim @frames[0].moves_made == 0 and @frames[@frames.size - 1].moves_made == @moves.size
+  claim every frame in @frames { frame.moves_made <= @moves.size }
+  claim every at in 1..@frames.size { follows(@frames[at - 1], @frames[at], @moves) }
 
-pub fn Film.new(state: Game) -> Film {
-  Film { frames: [frame_of(state, Frozen.of(state.field.maze.plan))] }
+// Either the maze is the same, or it differs by the next of the moves, which was made at that time.
+spec fn follows(earlier: Frame, later: Frame, moves: [Move]) -> Bool {
+  earlier.seconds <= later.seconds
+    and if later.moves_made == earlier.moves_made {
+      identical(later.plan.value, earlier.plan.value)
+    } else {
+      later.moves_made == earlier.moves_made + 1
+        and moves.get(earlier.moves_made) is some(move)
+        and identical(move.seconds, later.seconds)
+        and is_one_swap(earlier.plan.value, later.plan.value, move.shift)
+    }
 }
 
-fn frame_of(state: Game, take layout: Frozen<Plan>) -> Frame {
+pub fn Film.new(state: Game) -> Film {
+  Film { frames: [frame_of(state, Frozen.of(state.field.maze.plan), 0)] }
+}
+
+fn frame_of(state: Game, take layout: Frozen<Plan>, moves_made: Size) -> Frame {
   Frame {
     seconds: state.seconds,
     plan: layout,
     player: state.field.player,
     scarecrows: state.field.scarecrows,
     lost_lanterns: state.lost_lanterns,
+    moves_made,
   }
 }
 
 // Call this after each `Game.advance`. A shift always gets a frame of its own, so the replay shows
 // just where everyone was looking when it happened.
 pub fn Film.record(edit self, state: Game, shift: Shift?) {
+  proved require @length() <= state.seconds
+  proved require match shift {
+    some(made) => is_one_swap(@last_frame().plan.value, state.field.maze.plan, made)
+    none => identical(@last_frame().plan.value, state.field.maze.plan)
+  }
+
   if shift is some(made) {
     @moves.push(Move { seconds: state.seconds, shift: made })
-    @frames.push(frame_of(state, Frozen.of(state.field.maze.plan)))
+    @frames.push(frame_of(state, Frozen.of(state.field.maze.plan), @moves.size))
   } else if state.is_won or state.seconds - @length() >= seconds_between_frames {
-    @frames.push(frame_of(state, @frames[@frames.size - 1].plan))
+    @frames.push(frame_of(state, @last_frame().plan, @moves.size))
   }
 }
 
-pub fn Film.length(self) -> F64 { @frames[@frames.size - 1].seconds }
+pub fn Film.last_frame(self) -> read Frame { @frames[@frames.size - 1] }
+pub fn Film.length(self) -> F64 { @last_frame().seconds }
 
 // The position of the frame that shows this time.
 pub fn Film.index_at(self, seconds: F64) -> Int {
   claim 0 <= result < @frames.size
+  claim result == 0 or @frames[result].seconds <= seconds
+  claim if @frames.get(result + 1) is some(next) { not (next.seconds <= seconds) }
 
   max(@frames.partition_point(frame => frame.seconds <= seconds) - 1, 0)
 }
 
-// The moves that had been made by this time.
+// The moves that led to the frame that shows this time.
 pub fn Film.moves_by(self, seconds: F64) -> [Move] {
-  @moves[..@moves.partition_point(move => move.seconds <= seconds)]
+  @moves[..@frames[@index_at(seconds)].moves_made]
 }
 
 // These two give the time of the nearest move in one direction, or else that end of the film.

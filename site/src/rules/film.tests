@@ -29,6 +29,12 @@ test "the film has the true maze at every moment, and the true gazes at every mo
   expect moves > 4 and recording.move_after(last_move) == recording.length()
 }
 
+test "a fast screen doesn't make the film any longer" {
+  var played = Outing(5, 1)
+  for _ in 0..240 { _ = played.advance(game.Steering {}, 1.0 / 240.0) }
+  expect 24 <= played.film.frames.size <= 27
+}
+
 test "a game that's given up at once still has a frame to show" {
   recording = Film(Game(5, 1))
   expect recording.length() == 0.0 and recording.index_at(each(-1.0, 0.0, 9.0)) == 0

@@ -52,6 +52,7 @@ pub type Game {
   claim if @is_won { @lost_lanterns.is_empty() }
   claim if @is_won { @field.player.at.cell() == @field.maze.plan.gate_cell() }
   claim every cell in @lost_lanterns { @field.maze.plan.has_cell(cell) }
+  claim @seconds >= 0.0
   // Only a frame changes the maze, moves her, finds a lantern, wins or takes any time.
   claim every pub method except [advance] {
     identical(@field.maze, old @field.maze)
@@ -115,6 +116,8 @@ pub fn Game.advance(edit self, steering: Steering, elapsed: F64) -> News {
 
   claim if result.shift is some(shift) { is_clear_of_everyone(@field, shift.closed) }
 
+  claim @seconds >= old @seconds
+
   // She gets where she is by way of gaps, and never through a hedge.
   claim can_walk(old @field.maze.plan, old @her_cell(), @her_cell(), 2)
 
@@ -134,7 +137,7 @@ pub fn Game.advance(edit self, steering: Steering, elapsed: F64) -> News {
   claim if elapsed > 0.0 and @lost_lanterns.is_empty() and @is_at_gate() { @is_won }
   claim if old @is_won { identical(self, old self) }
 
-  if @is_won or elapsed <= 0.0 { return News {} }
+  if @is_won or elapsed <= 0.0 or elapsed.is_nan() { return News {} }
   time = min(elapsed, longest_frame)
   @seconds += time
   @move(steering, time)

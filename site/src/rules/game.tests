@@ -86,6 +86,12 @@ test "a long stall counts as one short frame" {
   expect state.seconds == 0.1 and state.field.player.at.y == 45_000 - 1_600
 }
 
+test "a frame that has no length changes nothing" {
+  var state = Game(5, 1)
+  expect state.advance(Steering { walk: 1.0 }, each(0.0, -1.0, 0.0 / 0.0)) == News {}
+  expect state.seconds == 0.0 and state.field == Game(5, 1).field
+}
+
 test "the corn moves about once a second, and never where a plain ray caster can see" {
   seed = each(0..6)
   var state = Game(7, seed), rng = random.new(seed), shifts = 0

@@ -1,17 +1,45 @@
-// A game together with its film. The page can only play the game through this, so the two can't get
-// out of step.
+// A game together with its film. They only change as one, so they can't get out of step.
 import ./film { Film }
 import ./game { Game, News, Steering }
 import ./grid { Width }
 
 pub type Outing { pub readonly game: Game, pub readonly film: Film }
+  // The film misses no change of the maze, and is never 0.04 seconds behind the game.
+  claim identical(@film.last_frame().plan.value, @game.field.maze.plan)
+  claim @film.length() <= @game.seconds and not (@game.seconds - @film.length() >= 0.04)
+  claim every method { is_faithful(old @film, @film, @game) }
+  // No method can get round the game's rules by swapping in another game.
+  claim every method except [advance] { identical(@game.field.maze, old @game.field.maze) }
+  claim every method except [post_scarecrow, pick_up_scarecrow] {
+    identical(@game.field.scarecrows, old @game.field.scarecrows)
+  }
+
+// Nothing that was on the film has changed, and all that it may have gained is one true frame.
+spec fn is_faithful(before: Film, after: Film, state: Game) -> Bool {
+  identical(after, before)
+    or (after.last_frame().shows(state)
+      and identical(after.frames, before.frames + [after.last_frame()]))
+}
 
 pub fn Outing.new(width: Width, seed: Int) -> Outing {
+  claim identical(result.game, Game(width, seed))
+  claim result.film.frames.size == 1 and result.film.last_frame().shows(result.game)
+
   state = Game(width, seed)
   Outing { film: Film(state), game: state }
 }
 
+// This is `Game.advance` in a form that a claim can call.
+fn after_frame(state: Game, steering: Steering, elapsed: F64) -> Game {
+  var next = state
+  _ = next.advance(steering, elapsed)
+  next
+}
+
 pub fn Outing.advance(edit self, steering: Steering, elapsed: F64) -> News {
+  claim identical(@game, after_frame(old @game, steering, elapsed))
+  claim if @game.is_won { @film.last_frame().shows(@game) }
+
   news = @game.advance(steering, elapsed)
   @film.record(@game, news.shift)
   news
