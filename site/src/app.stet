@@ -7,8 +7,23 @@ import ./first_person { FirstPerson }
 import ./help { PauseDialog }
 import ./hud { Hud }
 import ./replay { Replay }
+import ./rules/game { Game }
+import ./rules/maze { Maze }
+import ./rules/outing { Outing }
 import ./session
 import ./title { Title }
+
+// Whatever a handler or a task does, a hedge moves only in a frame of the session's own game.
+claim never uses Maze.shifted except [Game.advance]
+claim never uses Game.advance except [Outing.advance]
+claim never uses Outing.advance except [session.advance]
+
+// Frames come only from the canvas that draws them.
+claim never uses session.advance except [FirstPerson]
+
+// A new game starts only from the two screens on which she isn't in the maze.
+claim never uses Game.new except [session.start]
+claim never uses session.start except [Title, Replay]
 
 fn press_key(event: KeyEvent) {
   if session.phase != :walking { return }

@@ -18,9 +18,12 @@ pub table Acreage | label: Str | width: Width {
 
 pub type Phase = title | walking | paused | replay
 
+// This stands in until the first game starts.
+const unplayed = Outing(Acreage.field.width, 0)
+
 pub var phase = Phase.title
 pub var acreage = Acreage.field
-pub var current = Outing(Acreage.field.width, 0)
+pub var current = unplayed
 pub var is_record = false
 var narrator = Narrator {}
 
