@@ -26,6 +26,12 @@ pub fn Pose.gaze(self) -> Gaze {
 
 // An edge is listed once for each of them that sees it.
 pub fn edges_seen_by(plan: Plan, watchers: [Pose]) -> List<Edge> {
+  claim every pose in watchers {
+    every edge: Edge {
+      if can_see(plan, pose.gaze(), edge) { result.has(edge) }
+    }
+  }
+
   watchers.flat_map(pose => look(plan, pose.gaze()).edges.keys())
 }
 

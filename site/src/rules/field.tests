@@ -11,6 +11,19 @@ fn Field.walk(edit self, tenths: Int) {
   }
 }
 
+// Rule 1's claims take a gaze as given, so they would still hold if it were narrow or askew.
+test "a gaze reaches just over 50° to each side, whichever way its owner faces" {
+  for degrees in 0..=360 {
+    pose = Pose { at: Point { x: 12_345, y: 6_789 }, heading: F64(degrees) * pi / 180.0 }
+    gaze = pose.gaze()
+    expect gaze.eye == pose.at and gaze.wedge.is_open()
+    for (arrow, expected) in [(gaze.wedge.left, 309.87), (gaze.wedge.right, 50.13)] {
+      bearing = F64(arrow.x).atan2(-F64(arrow.y)) * 180.0 / pi
+      expect (bearing - F64(degrees)).floor_mod(360.0).is_near(expected, 0.01)
+    }
+  }
+}
+
 test "a dead end holds while she faces it, and can open once she turns her back" {
   var field = Field(small_maze())
   expect not field.shift(through_dead_end)

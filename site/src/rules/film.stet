@@ -93,6 +93,8 @@ pub fn Film.index_at(self, seconds: F64) -> Int {
 
 // The moves that led to the frame that shows this time.
 pub fn Film.moves_by(self, seconds: F64) -> [Move] {
+  claim result.size == @frames[@index_at(seconds)].moves_made
+
   @moves[..@frames[@index_at(seconds)].moves_made]
 }
 

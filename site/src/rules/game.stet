@@ -3,7 +3,7 @@ import math { pi }
 import random { Rng }
 
 import ./field { Field, is_clear_of_everyone, is_one_picked_up, is_one_posted, looks_the_same }
-import ./geometry { center }
+import ./geometry { Point, center }
 import ./grid { Cell, Edge, Width }
 import ./maze { Shift, is_one_swap }
 import ./memory { Memory }
@@ -86,6 +86,11 @@ pub fn Game.new(width: Width, seed: Int) -> Game {
 
 spec fn Game.her_cell(self) -> Cell { @field.player.at.cell() }
 
+// She's within half a cell of where a lantern in her cell would stand.
+spec fn Game.is_near_the_middle(self) -> Bool {
+  center(@her_cell()).distance_to(@field.player.at) <= 0.5
+}
+
 pub fn Game.lanterns_found(self) -> Int { lantern_count - @lost_lanterns.size }
 
 pub fn Game.post_scarecrow(edit self) -> Bool {
@@ -124,14 +129,13 @@ pub fn Game.advance(edit self, steering: Steering, elapsed: F64) -> News {
   // A lantern is found only from its own cell, and she can't stand by one without finding it.
   claim if result.found_lantern {
     (old @lost_lanterns).has(@her_cell())
+      and @is_near_the_middle()
       and @lost_lanterns == (old @lost_lanterns).filter(cell => cell != @her_cell())
   } else {
     @lost_lanterns == old @lost_lanterns
   }
 
-  claim if elapsed > 0.0 and center(@her_cell()).distance_to(@field.player.at) <= 0.5 {
-    not @lost_lanterns.has(@her_cell())
-  }
+  claim if elapsed > 0.0 and @is_near_the_middle() { not @lost_lanterns.has(@her_cell()) }
 
   // With every lantern the gate does let her out, and then the game stands still.
   claim if elapsed > 0.0 and @lost_lanterns.is_empty() and @is_at_gate() { @is_won }
@@ -166,9 +170,13 @@ fn Game.move(edit self, steering: Steering, time: F64) {
 // can leave.
 fn Game.gather(edit self) -> Bool {
   (at, lost) = (@field.player.at, @lost_lanterns.size)
-  @lost_lanterns.retain(cell => cell != at.cell() or center(cell).distance_to(at) > lantern_reach)
+  @lost_lanterns.retain(cell => not can_reach_lantern(at, cell))
   @is_won = @lost_lanterns.is_empty() and @is_at_gate()
   @lost_lanterns.size < lost
+}
+
+fn can_reach_lantern(from: Point, cell: Cell) -> Bool {
+  from.cell() == cell and center(cell).distance_to(from) <= lantern_reach
 }
 
 pub fn Game.is_at_gate(self) -> Bool {

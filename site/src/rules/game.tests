@@ -22,6 +22,15 @@ test "she remembers her first view, even before a frame has passed" {
   expect state.memory.has_seen_since(state.field.player.at.cell().edge(:west), 0.0)
 }
 
+test "she doesn't remember what only a scarecrow has seen" {
+  var state = small_game([cell(0, 0)])
+  expect state.post_scarecrow()
+  state.field.turn(pi)
+  state.play(Steering {}, 1)
+  expect not state.memory.has_seen_since(cell(1, 1).edge(:north), 0.0)
+  expect state.memory.has_seen_since(state.field.maze.plan.gate(), 0.0)
+}
+
 test "the gate stays shut while the lanterns are lost" {
   var state = Game(5, 1)
   state.play(Steering { walk: -1.0 }, 10)
@@ -52,6 +61,15 @@ test "a lantern is found as she enters its cell, and not from the line before it
   expect not state.walk(1).found_lantern and state.lanterns_found() == 1
 }
 
+test "a lantern isn't found from the rim of its cell, over half a cell away" {
+  var state = small_game([cell(1, 1)])
+  state.field.turn(pi / 2.0)
+  _ = state.walk(13)
+  state.field.turn(-pi / 2.0)
+  expect not state.walk(51).found_lantern and state.field.player.at.cell() == cell(1, 1)
+  expect state.walk(1).found_lantern
+}
+
 test "with every lantern, she wins by walking up to the gate, and not just into its cell" {
   var state = small_game([])
   state.field.turn(pi)
@@ -68,7 +86,7 @@ test "the border beside the gate is no way out" {
     _ = state.walk(100)
   }
 
-  expect state.field.player.at == geometry.Point { x: 5_000, y: 26_400 } and not state.is_won
+  expect state.field.player.at == Point { x: 5_000, y: 26_400 } and not state.is_won
 }
 
 test "turning around is half a turn, even if it's asked for twice" {
@@ -84,6 +102,13 @@ test "a long stall counts as one short frame" {
   var state = Game(5, 1)
   _ = state.advance(Steering { walk: 1.0 }, 60.0)
   expect state.seconds == 0.1 and state.field.player.at.y == 45_000 - 1_600
+}
+
+test "walking backward is a little slower" {
+  var state = Game(5, 1)
+  state.field.turn(pi)
+  state.play(Steering { walk: -1.0 }, 1)
+  expect state.field.player.at.y == 45_000 - 1_250
 }
 
 test "a frame that has no length changes nothing" {
