@@ -13,9 +13,16 @@ pub fn best(size: Str) -> F64? { @saved.value.seconds.get(size).map(seconds => F
 // Returns whether this beat an earlier time.
 pub fn submit(size: Str, seconds: F64) -> Bool {
   time = seconds.to_int_clamped()
-  @saved.change(times => {
-    earlier = times.seconds.get(size) else time
-    times.seconds[size] = min(earlier, time)
-    time < earlier
-  })
+  @saved.change(times => times.note(size, time))
+}
+
+fn BestTimes.note(edit self, size: Str, time: Int) -> Bool {
+  // A first time is kept, though it beats nothing, and the other sizes are left alone.
+  claim @seconds.get(size) == min((old @seconds).get(size) else time, time)
+  claim result == ((old @seconds).get(size) is some(record) and time < record)
+  claim every other, record in old @seconds { other == size or @seconds.get(other) == record }
+
+  earlier = @seconds.get(size) else time
+  @seconds[size] = min(earlier, time)
+  time < earlier
 }
