@@ -28,29 +28,49 @@ There are three sizes, and the browser keeps your best time in each. An address 
 
 The corn moves about once a second, and never grows on top of you or a scarecrow. The border doesn't move. The game pauses when you leave its window.
 
+A lantern is found only from its own cell, within half a cell of it. You win by walking up to the gate with all three.
+
 ## What's proved
 
-- **Rule 1,** for every frame of a game (`Game.advance`). Seeing is defined by rays in whole numbers of any size (`can_see`), so the thinnest sliver counts. The two places that change are out of everyone's sight both before the change and after it. Posting or picking up a scarecrow changes no hedge.
-- **Rule 2,** for every frame too. Either the maze is as it was, or one hedge has gone, one has grown and the rest are as they were.
-- **Rule 3,** for every `Maze` that can exist, so you always have a walk to the gate. It's checked on every change, by a search that's proved to accept all the connected mazes and no others.
-- No step goes through a hedge, which is also checked on every step.
-- At most two scarecrows are posted, and a game isn't won while a lantern is still lost.
+The proofs are about calls that return. They don't rule out a panic, and they'd still hold if the corn never moved, or you couldn't.
 
-The proofs are about calls that return. They don't rule out a panic, and a maze that never moved would satisfy them.
+**The corn**
+
+- **Rule 1,** for every frame of a game (`Game.advance`), as you stand and face at the end of that frame. Seeing is defined by rays in whole numbers of any size (`can_see`), so the thinnest sliver counts. The two places that change are out of everyone's sight both before the change and after it.
+- **Rule 2,** for every frame too. Either the maze is as it was, or one hedge has gone, one has grown and the rest are as they were. Nothing but a frame changes a hedge.
+- **Rule 3,** for every `Maze` that can exist, so you and each lost lantern always have a walk to the gate. It's checked on every change, by a search that's proved to accept all the connected mazes and no others.
+- No hedge grows while you or a scarecrow is within 0.35 cells of either side of its place. Keeping clear of its two ends is only tested.
+
+**You, the scarecrows and the lanterns**
+
+- No frame takes you through a hedge. That's checked on every step.
+- At most two scarecrows are posted. Each faces the way that you did, and neither moves nor turns until it's picked up. A pick-up takes just one, and never through a hedge.
+- A game starts with three lanterns lost. One is found just when a frame ends with you in its cell and within half a cell of it, and it's never lost again.
+- A game is won only in the gate's cell, with no lantern lost. A frame that ends at the gate with none lost does win, and later frames change nothing in the game. How near the gate that has to be is only tested.
+- A best time is replaced only by a quicker one in the same size. Which time is submitted, and saving it, are only tested.
+
+**The replay's film** (film.stet and outing.stet)
+
+- Each of its frames has the time, maze, player, scarecrows and lanterns of the game at that moment. They're in order, and none is changed later.
+- It misses no change of the maze, is never 0.04 seconds behind the game, and has the winning frame.
+- Its moves are just the changes between its frames, at their true times. The number of moves at any time is that of the frame that's shown.
+
+**The page's handlers.** The compiler checks that no handler or task shifts a hedge except by a filmed frame of the game, that only the first-person canvas plays frames, and that only the title and the replay start a game (app.stet). That doesn't stop session.stet from putting a stored game in place of the current one, since the prover can't read a var that holds a `Maze`. No other file can assign that var, and the page's tests keep step with a separate game.
 
 ## What's only tested
 
-- That the corn does move, that it finds a move whenever there is one, and that it doesn't grow on you.
-- That a gaze points the way its owner faces, and that `can_see` means what it should. A separate ray caster checks both, and also that nothing hidden is held still.
+- That the corn does move, and that it finds a move whenever there is one.
+- That a gaze is about 100° wide and points the way its owner faces, and that `can_see` means what it should. A separate ray caster checks that, and also that nothing hidden is held still.
 - That the picture is narrower than the view that holds hedges still, in any shape of window.
-- Planting, picking up lanterns and scarecrows, and winning. An autopilot that knows only what it has seen wins in every size, and plays whole games on the page.
-- The page itself: its controls, figures and best times, and pixels of the picture, the map and the replay.
+- Planting, walking, measuring distances, where a scarecrow is posted, and which one is picked up from how far.
+- That a game can be won. An autopilot that knows only what it has seen wins in every size, and plays whole games on the page.
+- All that the page shows: its controls, pause, figures and best times, and pixels of the picture, the map and the replay.
 
 The sound's direction and its switch are tested, but nobody has listened to it. The frame rate has only been measured without a GPU. The picture drops its resolution while frames are slow.
 
 ## The code
 
-- site/src/rules has the rules and their claims, and no vars or views. Start with field.stet, where the three rules meet.
+- site/src/rules has the rules and their claims, and no vars or views. Start with field.stet, where the three rules meet. The page plays through outing.stet, which keeps a game and its film together.
 - site/src/paint draws the first-person picture (scene.stet), the map and the replay.
 - The rest of site/src is the page. session.stet has its state, and app.stet its screens.
 
