@@ -1,4 +1,5 @@
 // A game together with its film. They only change as one, so they can't get out of step.
+import ./field { is_one_picked_up, is_one_posted }
 import ./film { Film }
 import ./game { Game, News, Steering }
 import ./grid { Width }
@@ -45,6 +46,20 @@ pub fn Outing.advance(edit self, steering: Steering, elapsed: F64) -> News {
   news
 }
 
-pub fn Outing.post_scarecrow(edit self) -> Bool { @game.post_scarecrow() }
-pub fn Outing.pick_up_scarecrow(edit self) -> Bool { @game.pick_up_scarecrow() }
+pub fn Outing.post_scarecrow(edit self) -> Bool {
+  claim if result { is_one_posted(old @game.field, @game.field) } else { identical(self, old self) }
+
+  @game.post_scarecrow()
+}
+
+pub fn Outing.pick_up_scarecrow(edit self) -> Bool {
+  claim if result {
+    is_one_picked_up(old @game.field, @game.field)
+  } else {
+    identical(self, old self)
+  }
+
+  @game.pick_up_scarecrow()
+}
+
 pub fn Outing.turn_around(edit self) { @game.turn_around() }
