@@ -105,6 +105,20 @@ test "she can't reach a scarecrow through a hedge" {
   expect not field.pick_up()
 }
 
+test "she can't reach a scarecrow through the end of a hedge, though there's a way round it" {
+  // The hedge runs south to (10_000, 20_000), and the line between them meets it 0.2 cells short.
+  var field = Field {
+    maze: small_maze(),
+    player: Pose { at: Point { x: 13_600, y: 15_900 }, heading: 0.0 },
+    scarecrows: [Pose { at: Point { x: 6_400, y: 20_100 }, heading: 0.0 }],
+  }
+
+  expect field.player.at.distance_to(field.scarecrows[0].at) < arms_reach
+  expect not field.pick_up()
+  field.walk(-5)
+  expect field.pick_up()
+}
+
 test "a scarecrow is posted 0.7 cells ahead, and can be picked up from 0.8 but not from 0.9" {
   var field = Field(small_maze())
   expect field.post()
