@@ -1,7 +1,7 @@
 // The maze, and everyone who's watching it. Only `Field.shift` can change a hedge.
 import math { tau }
 
-import ./geometry { Arrow, Point, Wedge }
+import ./geometry { Arrow, Point, Wedge, comes_between }
 import ./grid { Edge }
 import ./maze { Maze, Shift, is_one_swap }
 import ./plan { Plan, can_walk }
@@ -182,11 +182,10 @@ fn Field.can_reach(self, point: Point) -> Bool {
     and @maze.plan.distances(here).get(point.cell()) == here.steps_to(point.cell())
 }
 
-// The point is near her, and she could walk to its cell as directly as if there were no hedges.
+// The point is near her, and no part of any hedge is between them.
 spec fn is_within_reach(field: Field, point: Point) -> Bool {
-  (here, there) = (field.player.at.cell(), point.cell())
   point.distance_to(field.player.at) <= arms_reach
-    and can_walk(field.maze.plan, there, here, here.steps_to(there))
+    and every hedge in field.maze.plan.hedges { not comes_between(hedge, field.player.at, point) }
 }
 
 // One scarecrow that was within her reach has gone, and the others are as they were.

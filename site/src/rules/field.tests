@@ -1,5 +1,7 @@
 import math { pi }
+import random
 
+import ./planting
 import ./sketches { cell, small_maze }
 
 // This opens the dead end that she starts by facing, and closes a gap that's round the corner.
@@ -117,6 +119,36 @@ test "she can't reach a scarecrow through the end of a hedge, though there's a w
   expect not field.pick_up()
   field.walk(-5)
   expect field.pick_up()
+}
+
+// Asks the plain ray caster. Its two rays pass on either side of a corner that's exactly in line.
+fn has_clear_line(layout: Plan, from: Point, to: Point) -> Bool {
+  angle = F64(to.y - from.y).atan2(F64(to.x - from.x))
+  [angle - 1e-10, angle + 1e-10].all(
+    ray => sight.edges_along(layout, from, ray.cos(), ray.sin()).size
+      > from.cell().steps_to(to.cell())
+  )
+}
+
+test "wherever she wanders, she can pick up just the scarecrows that are near and in the clear" (
+  seed: u32,
+) {
+  var rng = random.new(seed)
+  var field = Field(planting.plant(3, edit rng))
+  for _ in 0..300 {
+    if rng.chance(0.2) { field.turn(rng.float() * tau) }
+    field.walk(1)
+    has_just_posted = rng.chance(0.1) and field.post()
+    here = field.player.at
+    is_in_reach = field.scarecrows.any(
+      pose => pose.at.distance_to(here) <= 0.85 and has_clear_line(field.maze.plan, here, pose.at)
+    )
+
+    var after = copy field
+    expect after.pick_up() == is_in_reach
+    if has_just_posted { expect is_in_reach }
+    if rng.chance(0.1) { field = after }
+  }
 }
 
 test "a scarecrow is posted 0.7 cells ahead, and can be picked up from 0.8 but not from 0.9" {

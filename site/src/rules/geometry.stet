@@ -1,5 +1,5 @@
 // Positions and directions. They're integers, so that no rounding can hide a sliver of a hedge.
-import ./grid { Cell, Corner, Side, max_width }
+import ./grid { Cell, Corner, Edge, Side, max_width }
 
 pub const cell_size = 10_000
 const extent = max_width * cell_size
@@ -52,6 +52,20 @@ pub fn Point.toward(self, corner: Corner) -> Arrow {
 
 // This is positive if `to` is less than half a turn clockwise of `from`.
 fn turn(from: Arrow, to: Arrow) -> Int { from.x * to.y - from.y * to.x }
+
+// Whether some place on the straight line between two eyes is on the edge. Each such place is a
+// weighted mean of the two, and so is the arrow from it to a corner.
+pub spec fn comes_between(edge: Edge, one: Point, other: Point) -> Bool {
+  (start, other_start) = (one.toward(edge.start), other.toward(edge.start))
+  (end, other_end) = (one.toward(edge.end()), other.toward(edge.end()))
+  any m: Int {
+    any n: Int {
+      m > 0 and n > 0
+        and m * start.x + n * other_start.x <= 0 <= m * end.x + n * other_end.x
+        and m * start.y + n * other_start.y <= 0 <= m * end.y + n * other_end.y
+    }
+  }
+}
 
 // The directions that are strictly between two arrows.
 pub data Wedge { left: Arrow, right: Arrow }
