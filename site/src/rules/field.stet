@@ -1,7 +1,7 @@
 // The maze, and everyone who's watching it. Only `Field.shift` can change a hedge.
 import math { tau }
 
-import ./geometry { Arrow, Point, Wedge, comes_between }
+import ./geometry { Arrow, Point, Wedge, comes_between, separates }
 import ./grid { Edge }
 import ./maze { Maze, Shift, is_one_swap }
 import ./plan { Plan, can_walk }
@@ -175,11 +175,9 @@ pub fn Field.scarecrow_in_reach(self) -> Int? {
     .min_by(index => @scarecrows[index].at.distance_to(@player.at))
 }
 
-// Her arm goes round a corner, but not through a hedge.
 fn Field.can_reach(self, point: Point) -> Bool {
-  here = @player.at.cell()
   point.distance_to(@player.at) <= arms_reach
-    and @maze.plan.distances(here).get(point.cell()) == here.steps_to(point.cell())
+    and @maze.plan.hedges.all(hedge => not separates(hedge, @player.at, point))
 }
 
 // The point is near her, and no part of any hedge is between them.
@@ -197,6 +195,7 @@ pub spec fn is_one_picked_up(before: Field, after: Field) -> Bool {
 }
 
 pub fn Field.pick_up(edit self) -> Bool {
+  claim result == any pose in old @scarecrows { is_within_reach(old self, pose.at) }
   claim if result { is_one_picked_up(old self, self) } else { identical(self, old self) }
 
   _ = @scarecrows.remove(@scarecrow_in_reach() else return false)

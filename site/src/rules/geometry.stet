@@ -53,18 +53,37 @@ pub fn Point.toward(self, corner: Corner) -> Arrow {
 // This is positive if `to` is less than half a turn clockwise of `from`.
 fn turn(from: Arrow, to: Arrow) -> Int { from.x * to.y - from.y * to.x }
 
-// Whether some place on the straight line between two eyes is on the edge. Each such place is a
-// weighted mean of the two, and so is the arrow from it to a corner.
+// Whether some place on the straight line between two eyes is on the edge.
 pub spec fn comes_between(edge: Edge, one: Point, other: Point) -> Bool {
+  any m: Int {
+    any n: Int { m > 0 and n > 0 and has_mean(edge, one, m, other, n) }
+  }
+}
+
+// Whether the mean of two eyes, with the weights m and n, is on the edge.
+spec fn has_mean(edge: Edge, one: Point, m: Int, other: Point, n: Int) -> Bool {
   (start, other_start) = (one.toward(edge.start), other.toward(edge.start))
   (end, other_end) = (one.toward(edge.end()), other.toward(edge.end()))
-  any m: Int {
-    any n: Int {
-      m > 0 and n > 0
-        and m * start.x + n * other_start.x <= 0 <= m * end.x + n * other_end.x
-        and m * start.y + n * other_start.y <= 0 <= m * end.y + n * other_end.y
-    }
+  m * start.x + n * other_start.x <= 0 <= m * end.x + n * other_end.x
+    and m * start.y + n * other_start.y <= 0 <= m * end.y + n * other_end.y
+}
+
+// The eyes are on opposite sides of the edge, and its two ends aren't to one side of their line.
+pub fn separates(edge: Edge, one: Point, other: Point) -> Bool {
+  claim result == comes_between(edge, one, other)
+
+  (start, other_start) = (one.toward(edge.start), other.toward(edge.start))
+  (end, other_end) = (one.toward(edge.end()), other.toward(edge.end()))
+  (gap, other_gap) = if edge.run == :east {
+    (start.y, other_start.y)
+  } else {
+    (start.x, other_start.x)
   }
+
+  if (gap > 0) == (other_gap > 0) { return false }
+  if turn(start, other_start).sign() == turn(end, other_end).sign() { return false }
+  prove has_mean(edge, one, other_gap.abs(), other, gap.abs())
+  true
 }
 
 // The directions that are strictly between two arrows.
