@@ -44,7 +44,7 @@ The proofs are about calls that return. They don't rule out a panic, and they'd 
 **You, the scarecrows and the lanterns**
 
 - No frame takes you through a hedge. That's checked on every step.
-- At most two scarecrows are posted. Each faces the way that you did, and neither moves nor turns until it's picked up. A pick-up takes just one, and never if the straight line to it touches a hedge.
+- At most two scarecrows are posted. Each faces the way that you did, and neither moves nor turns until it's picked up. A pick-up takes just one, and never if the straight line to it touches a hedge. You can always post one that you carry, and pick up one that's near and in the clear.
 - A game starts with three lanterns lost. One is found just when a frame ends with you in its cell and within half a cell of it, and it's never lost again.
 - A game is won only in the gate's cell, with no lantern lost. A frame that ends at the gate with none lost does win, and later frames change nothing in the game. How near the gate that has to be is only tested.
 - A best time is replaced only by a quicker one in the same size. Which time is submitted, and saving it, are only tested.

@@ -186,6 +186,10 @@ spec fn is_within_reach(field: Field, point: Point) -> Bool {
     and every hedge in field.maze.plan.hedges { not comes_between(hedge, field.player.at, point) }
 }
 
+pub spec fn can_pick_one_up(field: Field) -> Bool {
+  any pose in field.scarecrows { is_within_reach(field, pose.at) }
+}
+
 // One scarecrow that was within her reach has gone, and the others are as they were.
 pub spec fn is_one_picked_up(before: Field, after: Field) -> Bool {
   any at, pose in before.scarecrows {
@@ -195,7 +199,7 @@ pub spec fn is_one_picked_up(before: Field, after: Field) -> Bool {
 }
 
 pub fn Field.pick_up(edit self) -> Bool {
-  claim result == any pose in old @scarecrows { is_within_reach(old self, pose.at) }
+  claim result == can_pick_one_up(old self)
   claim if result { is_one_picked_up(old self, self) } else { identical(self, old self) }
 
   _ = @scarecrows.remove(@scarecrow_in_reach() else return false)

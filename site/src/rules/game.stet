@@ -2,7 +2,9 @@
 import math { pi }
 import random { Rng }
 
-import ./field { Field, is_clear_of_everyone, is_one_picked_up, is_one_posted, looks_the_same }
+import ./field {
+  Field, can_pick_one_up, is_clear_of_everyone, is_one_picked_up, is_one_posted, looks_the_same,
+}
 import ./geometry { Point, center }
 import ./grid { Cell, Edge, Width }
 import ./maze { Shift, is_one_swap }
@@ -101,6 +103,7 @@ pub fn Game.post_scarecrow(edit self) -> Bool {
 }
 
 pub fn Game.pick_up_scarecrow(edit self) -> Bool {
+  claim result == can_pick_one_up(old @field)
   claim if result { is_one_picked_up(old @field, @field) } else { identical(self, old self) }
 
   @field.pick_up()

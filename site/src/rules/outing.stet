@@ -1,5 +1,5 @@
 // A game together with its film. They only change as one, so they can't get out of step.
-import ./field { is_one_picked_up, is_one_posted }
+import ./field { can_pick_one_up, is_one_picked_up, is_one_posted }
 import ./film { Film }
 import ./game { Game, News, Steering }
 import ./grid { Width }
@@ -47,12 +47,14 @@ pub fn Outing.advance(edit self, steering: Steering, elapsed: F64) -> News {
 }
 
 pub fn Outing.post_scarecrow(edit self) -> Bool {
+  claim result == (old @game.field.scarecrows.size < 2)
   claim if result { is_one_posted(old @game.field, @game.field) } else { identical(self, old self) }
 
   @game.post_scarecrow()
 }
 
 pub fn Outing.pick_up_scarecrow(edit self) -> Bool {
+  claim result == can_pick_one_up(old @game.field)
   claim if result {
     is_one_picked_up(old @game.field, @game.field)
   } else {
