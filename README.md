@@ -39,7 +39,7 @@ The proofs are about calls that return. They don't rule out a panic, and they'd 
 - **Rule 1,** for every frame of a game (`Game.advance`), as you stand and face at the end of that frame. Seeing is defined by rays in whole numbers of any size (`can_see`), so the thinnest sliver counts. The two places that change are out of everyone's sight both before the change and after it.
 - **Rule 2,** for every frame too. Either the maze is as it was, or one hedge has gone, one has grown and the rest are as they were. Nothing but a frame changes a hedge.
 - **Rule 3,** for every `Maze` that can exist, so you and each lost lantern always have a walk to the gate. It's checked on every change, by a search that's proved to accept all the connected mazes and no others.
-- No hedge grows while you or a scarecrow is within 0.35 cells of either side of its place. Keeping clear of its two ends is only tested.
+- No hedge grows while you or a scarecrow is within 0.35 cells of any part of its place.
 
 **You, the scarecrows and the lanterns**
 

@@ -7,6 +7,9 @@ import ./vector { Vector }
 // How far someone keeps from the middle of a hedge, in cells.
 const clearance = 0.36
 
+// This is `clearance` in a Point's units, less the one that rounding can take off at a corner.
+const standing_room = 3_599
+
 // A step is short enough that it can't jump into a hedge or past a corner.
 pub const longest_step = 0.1
 
@@ -49,17 +52,21 @@ pub fn room(at: Vector, cell: grid.Cell, side: Side) -> F64 {
   0.5 - (at - Vector.middle_of(cell)).dot(outward(side))
 }
 
-// Whether a point is level with some part of an edge, and within 0.35 cells of it on either side.
+// Whether a point is within 0.35 cells of any part of an edge.
 pub spec fn is_in_the_way(point: Point, edge: Edge) -> Bool {
   (east, south) = (point.x - edge.start.column * cell_size, point.y - edge.start.row * cell_size)
-  (along, across) = if edge.run == :east { (east, south) } else { (south, east) }
-  0 <= along < cell_size and 100 * across.abs() <= 35 * cell_size
+  any part in 0..=cell_size {
+    (x, y) = if edge.run == :east { (east - part, south) } else { (east, south - part) }
+    10_000 * (x * x + y * y) <= 35 * 35 * cell_size * cell_size
+  }
 }
 
 // Whether a hedge on this edge would grow on top of someone who stands at `point`.
 pub fn stands_in(point: Point, edge: Edge) -> Bool {
   claim if is_in_the_way(point, edge) { result }
 
-  here = point.cell()
-  Side.all.any(side => here.edge(side) == edge and point.distance_to_side(side) < clearance)
+  (start, end) = (edge.start, edge.end())
+  east = point.x - Int(point.x).clamp(start.column * cell_size, end.column * cell_size)
+  south = point.y - Int(point.y).clamp(start.row * cell_size, end.row * cell_size)
+  east * east + south * south < standing_room * standing_room
 }

@@ -29,6 +29,14 @@ test "someone stands in a gap only when she's near it" {
   expect stands_in(Point { x: 15_000, y: each(17_000, 20_000, 23_000) }, gap)
 }
 
+test "someone who's rounding a corner doesn't hold up the hedges beyond it" {
+  var at = Point { x: 12_000, y: 25_000 }
+  for _ in 0..10 {
+    at = walk(at, 0.0, 1)
+    expect not stands_in(at, cell(0, 2).edge(:north))
+  }
+}
+
 test "a long wander never brushes a hedge, or a corner where one could grow" (seed: u32) {
   var rng = random.new(seed)
   layout = planting.plant(5, edit rng).plan
