@@ -9,12 +9,16 @@ with test_tabs
 
 const overhead_picture = css(".replay canvas")
 
+fn give_up(tab: BrowserTab) {
+  tab.click("Pause")
+  tab.click("Give up and see the replay")
+}
+
 // Stands still for four seconds, and then gives up. The replay is left paused at its start.
 fn open_replay() -> BrowserTab {
   tab = enter_maze()
   wait(4s)
-  tab.click("Pause")
-  tab.click("Give up and see the replay")
+  give_up(tab)
   tab.type("Time in the replay", "0")
   tab
 }
@@ -77,14 +81,22 @@ test "the replay plays at the chosen speed, stops at its end, and can start over
   expect tab.texts(role(:timer)) == ["0:00"] and tab.is_visible("Pause")
 }
 
+test "on a phone that's on its side, the whole maze is in view" {
+  set_time_limit(120s)
+  tab = enter_maze()
+  tab.resize(740, 360)
+  give_up(tab)
+  box = tab.bounding_box(overhead_picture)
+  expect box.y >= 0.0 and box.y + box.height <= 360.0
+}
+
 test "a second game starts afresh, with a replay of its own" {
   set_time_limit(120s)
   tab = open_replay()
   tab.click("Next move")
   tab.click("Same maze again")
   expect tab.name_of(picture).starts_with("Row 7, column 4, facing north")
-  tab.click("Pause")
-  tab.click("Give up and see the replay")
+  give_up(tab)
   wait(200ms)
   expect tab.texts(css("dd")) == ["0:00", "0 of 3", "0", "0"] and tab.is_visible("Move 0 of 0")
   tab.click("New maze")
