@@ -90,6 +90,25 @@ test "on a phone that's on its side, the whole maze is in view" {
   expect box.y >= 0.0 and box.y + box.height <= 360.0
 }
 
+test "in any window, the replay opens on the whole maze, and its controls fit beside or below it" {
+  set_time_limit(5m)
+  lengths = [320, 375, 480, 568, 667, 700, 760, 844, 1_280]
+  tab = enter_maze()
+  give_up(tab)
+  for width in lengths {
+    for height in lengths {
+      tab.resize(width, height)
+      maze = tab.bounding_box(overhead_picture)
+      expect maze.y >= 0.0 and maze.y + maze.height <= F64(height)
+      expect maze.width == maze.height and maze.width >= F64(min(width, height)) / 2.0
+
+      boxes = tab.bounding_boxes(css(".replay :is(canvas, h1, dt, input, button, li)"))
+      expect boxes.all(box => box.x >= 0.0 and box.x + box.width <= F64(width))
+      expect boxes.all(box => boxes.count(other => other.overlaps(box)) == 1)
+    }
+  }
+}
+
 test "a second game starts afresh, with a replay of its own" {
   set_time_limit(120s)
   tab = open_replay()
