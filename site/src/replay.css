@@ -42,10 +42,11 @@ dd { margin: 0; font: 700 1.7rem var(--font-heading) }
 .again { display: grid; grid-template-columns: 1fr 1fr; gap: 10px }
 .again button { height: 46px; font-weight: 600 }
 
-@media (max-width: 760px), (orientation: portrait) {
+@media (max-width: 640px), (max-width: 760px) and (min-height: 441px), (orientation: portrait) {
   .replay { flex-direction: column; justify-content: safe center; gap: 14px }
   .side { display: contents }
   canvas, .side > * { flex: none; width: min(100%, 640px) }
+  canvas { max-width: calc(100dvh - 136px) } /* That leaves room for the header. */
   header { order: -1; text-align: center }
   h1 { font-size: 2rem }
 }
