@@ -81,6 +81,28 @@ test "the replay plays at the chosen speed, stops at its end, and can start over
   expect tab.texts(role(:timer)) == ["0:00"] and tab.is_visible("Pause")
 }
 
+// Gives up in the very frame in which the corn makes this many moves.
+fn give_up_at_move(count: Int) -> BrowserTab {
+  var model = Game(7, 3), moves = 0, frames = 0
+  while moves < count {
+    if model.advance(Steering {}, 0.05).shift is not none { moves += 1 }
+    frames += 1
+  }
+
+  // Entering the maze takes two frames.
+  tab = enter_maze()
+  wait(50ms * (frames - 2))
+  give_up(tab)
+  tab
+}
+
+test "the slider's right end shows a move that was made in the last frame" {
+  set_time_limit(120s)
+  tab = give_up_at_move(1)
+  tab.press_in("Time in the replay", "end")
+  expect tab.texts(css(".moves")) == ["Move 1 of 1"]
+}
+
 test "on a phone that's on its side, the whole maze is in view" {
   set_time_limit(120s)
   tab = enter_maze()
