@@ -103,6 +103,38 @@ test "the slider's right end shows a move that was made in the last frame" {
   expect tab.texts(css(".moves")) == ["Move 1 of 1"]
 }
 
+type Way = key | pointer | steps | play
+
+fn go_to_the_end(tab: BrowserTab, way: Way) {
+  match way {
+    :key => tab.press_in("Time in the replay", "end")
+    :pointer => {
+      tab.point_at("Time in the replay", tab.bounding_box("Time in the replay").width - 1.0, 8.0)
+      tab.pointer_down()
+      tab.pointer_up()
+    }
+    :steps => for _ in 0..4 { tab.click("Next move") }
+    :play => {
+      tab.click("8×")
+      tab.click("Play")
+      wait(600ms)
+    }
+  }
+}
+
+test "every way to the end of the replay shows its last move, and Play then starts over" {
+  set_time_limit(5m)
+  moves = each(1..=3)
+  tab = give_up_at_move(moves)
+  for way in Way.all {
+    tab.type("Time in the replay", "0")
+    go_to_the_end(tab, way)
+    expect tab.texts(css(".moves")) == ["Move {moves} of {moves}"]
+    tab.click("Play")
+    expect tab.texts(css(".moves")) == ["Move 0 of {moves}"]
+  }
+}
+
 test "on a phone that's on its side, the whole maze is in view" {
   set_time_limit(120s)
   tab = enter_maze()
