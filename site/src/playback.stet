@@ -13,13 +13,13 @@ pub fn restart() {
 }
 
 pub fn toggle() {
-  // The slider rounds its value, so its right end can be a hair short of the film's.
-  is_at_end = @seconds.is_near(session.current.film.length(), 0.001)
-  if is_at_end { restart() } else { @is_playing = not @is_playing }
+  if @seconds == session.current.film.length() { restart() } else { @is_playing = not @is_playing }
 }
 
 pub fn seek(time: F64) {
-  @seconds = time
+  // The slider rounds its value, so its right end can be a hair short of the film's.
+  end = session.current.film.length()
+  @seconds = if time.is_near(end, 0.001) { end } else { time }
   @is_playing = false
 }
 
