@@ -35,6 +35,14 @@ test "a pause stops the clock and the keys, and forgets a key that was held" {
   expect tab.name_of(picture).starts_with("Row 7, column 4, facing north")
 }
 
+test "a long press of Escape leaves the game paused" {
+  tab = enter_maze()
+  tab.key_down("escape")
+  tab.key_repeat("escape")
+  tab.key_up("escape")
+  expect tab.is_visible("The corn is waiting")
+}
+
 test "going to another tab pauses the game" {
   tab = enter_maze()
   tab.hide()
