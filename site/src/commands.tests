@@ -1,0 +1,55 @@
+import test_tabs { BrowserTab, css, role, wait }
+
+import ./visits { enter_maze, picture }
+
+with test_tabs
+
+// All that a command can change.
+data Effects {
+  carried: Int = 2,
+  faces_south: Bool = false,
+  is_muted: Bool = false,
+  is_paused: Bool = false,
+}
+
+fn effects(tab: BrowserTab) -> Effects {
+  Effects {
+    carried: tab.count(css(".hud .scarecrow.on")),
+    faces_south: tab.name_of(picture).contains("facing south"),
+    is_muted: tab.count(css(".switches [aria-pressed=false]")) == 1,
+    is_paused: tab.count(role(:dialog)) == 1,
+  }
+}
+
+// Both scarecrows are posted before a pick-up, so that a second one would show.
+fn ready_for(chosen: Action) -> BrowserTab {
+  tab = enter_maze()
+  if chosen == :pick_up {
+    for _ in 0..2 { tab.press("space") }
+  }
+
+  tab
+}
+
+table done_once(chosen: Action) -> Effects {
+  :post or :pick_up => Effects { carried: 1 }
+  :turn_around      => Effects { faces_south: true }
+  :mute             => Effects { is_muted: true }
+  :pause            => Effects { is_paused: true }
+}
+
+test "each command's key acts once, however long it's held" {
+  set_time_limit(5m)
+  command = all[each(0..all.size)]
+  tab = ready_for(command.id)
+  tab.key_down(command.keys)
+  wait(500ms)
+  for _ in 0..2 {
+    tab.key_repeat(command.keys)
+    wait(200ms)
+    expect effects(tab) == done_once(command.id)
+  }
+
+  tab.key_up(command.keys)
+  expect effects(tab) == done_once(command.id)
+}
