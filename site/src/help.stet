@@ -10,8 +10,13 @@ pub view HowToMove() {
   <p class="how with-touch">"Drag up or down to walk, and sideways to turn."</p>
 }
 
+// The Escape that opened the dialog may still be held, and the browser would close it on a repeat.
+fn ignore_held_escape(event: KeyEvent) {
+  if event.key == "Escape" and event.repeat { event.prevent_default() }
+}
+
 pub view PauseDialog() {
-  <dialog.Dialog aria-label="Paused" on.close={session.resume()}>
+  <dialog.Dialog aria-label="Paused" on.close={session.resume()} on.keydown={ignore_held_escape(event)}>
     <h2>"The corn is waiting"</h2>
     <ul>
       <li><b>"At a dead end, turn your back."</b> " It may be open when you look again."</li>
