@@ -112,6 +112,15 @@ test "a second finger can press a button while the first one steers" {
   expect carried(tab) == 1
 }
 
+test "a second finger can pause the game while the first one steers" {
+  tab = enter_maze()
+  tab.finger_down(css(".drag-area"), 100.0, 260.0)
+  tab.finger_move(css(".drag-area"), 100.0, 200.0)
+  tab.finger_down("Pause", 20.0, 20.0, finger: 2)
+  tab.finger_up(finger: 2)
+  expect tab.is_visible("The corn is waiting")
+}
+
 test "a tap or Enter on the button posts one scarecrow" {
   tab = enter_maze()
   tab.tap("Post scarecrow")
