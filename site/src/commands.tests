@@ -53,3 +53,29 @@ test "each command's key acts once, however long it's held" {
   tab.key_up(command.keys)
   expect effects(tab) == done_once(command.id)
 }
+
+type Press = mouse | finger | second_finger | enter
+
+fn press_button(tab: BrowserTab, label: Str, way: Press) {
+  match way {
+    :mouse => tab.click(label)
+    :finger => tab.tap(label)
+    :second_finger => {
+      tab.finger_down(css(".drag-area"), 100.0, 260.0)
+      tab.finger_down(label, 20.0, 20.0, finger: 2)
+      wait(100ms)
+      tab.finger_up(finger: 2)
+      tab.finger_up()
+    }
+    :enter => tab.press_in(label, "enter")
+  }
+}
+
+test "each command's button acts once, however it's pressed" {
+  set_time_limit(10m)
+  (command, way) = (all[each(0..all.size)], Press.all[each(0..Press.all.size)])
+  tab = ready_for(command.id)
+  press_button(tab, if command.id == :mute { "Sound" } else { command.label[..] }, way)
+  wait(500ms)
+  expect effects(tab) == done_once(command.id)
+}
