@@ -32,18 +32,26 @@ pub fn run(chosen: Action) {
 }
 
 // It acts as the pointer goes down, since a browser sends no click while another finger is
-// steering. A click that has no count comes from the keyboard.
+// steering. The press mustn't move the focus, which may just have gone to the pause dialog. A click
+// that has no count comes from the keyboard.
 pub view ActionButton(does: Action, children: view(), ...button) {
-  command = all.first_where(it => it.id == does) else return
   <button
     type="button"
-    aria-label={command.label}
-    on.pointerdown={if event.button == 0 { run(does) }}
+    on.pointerdown.prevent={if event.button == 0 { run(does) }}
     on.click={if event.click_count == 0 { run(does) }}
     ...
   >
     children()
+  </button>
+}
+
+// This one also shows its command's label and key.
+pub view LabeledButton(does: Action, children: view(), disabled: Bool = false) {
+  command = all.first_where(it => it.id == does) else return
+
+  <ActionButton does={does} class="glass" aria-label={command.label} disabled={disabled}>
+    children()
     <span class="label">{command.label}</span>
     <shortcuts.KeyCaps keys={command.keys}/>
-  </button>
+  </ActionButton>
 }

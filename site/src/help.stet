@@ -16,7 +16,11 @@ fn ignore_held_escape(event: KeyEvent) {
 }
 
 pub view PauseDialog() {
-  <dialog.Dialog aria-label="Paused" on.close={session.resume()} on.keydown={ignore_held_escape(event)}>
+  <dialog.Dialog
+    aria-label="Paused"
+    on.close={session.resume()}
+    on.keydown={ignore_held_escape(event)}
+  >
     <h2>"The corn is waiting"</h2>
     <ul>
       <li><b>"At a dead end, turn your back."</b> " It may be open when you look again."</li>

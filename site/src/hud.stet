@@ -2,7 +2,7 @@
 import browser
 import icons { Icon }
 
-import ./commands { ActionButton }
+import ./commands { ActionButton, LabeledButton }
 import ./glyphs { LanternGlyph, ScarecrowGlyph }
 import ./paint/memory_map
 import ./rules/field { scarecrow_count }
@@ -26,17 +26,17 @@ pub view Hud() {
 
 view Switches() {
   <div class="switches">
-    <button class="glass icon" aria-label="Pause" on.click={session.pause()}>
+    <ActionButton does={:pause} class="glass icon" aria-label="Pause">
       <Icon name={icons.pause}/>
-    </button>
-    <button
+    </ActionButton>
+    <ActionButton
+      does={:mute}
       class="glass icon"
       aria-label="Sound"
       aria-pressed={not sound.is_muted}
-      on.click={sound.toggle()}
     >
       <Icon name={if sound.is_muted { icons.volume_x } else { icons.volume_2 }}/>
-    </button>
+    </ActionButton>
   </div>
 }
 
@@ -71,18 +71,17 @@ view Actions() {
   carried = session.current.game.field.carried()
 
   <div class="actions">
-    <ActionButton does={:post} class="glass" disabled={carried == 0}>
+    <LabeledButton does={:post} disabled={carried == 0}>
       <span class="glyphs">
         for scarecrow in 0..scarecrow_count { <ScarecrowGlyph is_carried={scarecrow < carried}/> }
       </span>
-    </ActionButton>
-    <ActionButton
+    </LabeledButton>
+    <LabeledButton
       does={:pick_up}
-      class="glass"
       disabled={session.current.game.field.scarecrow_in_reach() is none}
     >
       <Icon name={icons.hand}/>
-    </ActionButton>
-    <ActionButton does={:turn_around} class="glass"><Icon name={icons.rotate_cw}/></ActionButton>
+    </LabeledButton>
+    <LabeledButton does={:turn_around}><Icon name={icons.rotate_cw}/></LabeledButton>
   </div>
 }

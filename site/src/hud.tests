@@ -60,6 +60,7 @@ test "holding Space posts just one scarecrow, and a third is refused" {
 test "after a click on another button, Space still posts a scarecrow and does nothing else" {
   tab = enter_maze()
   tab.click("Turn around")
+  if each(false, true) { tab.focus("Turn around") }
   wait(600ms)
   tab.press("space")
   wait(600ms)
@@ -119,6 +120,14 @@ test "a second finger can pause the game while the first one steers" {
   tab.finger_down("Pause", 20.0, 20.0, finger: 2)
   tab.finger_up(finger: 2)
   expect tab.is_visible("The corn is waiting")
+}
+
+test "after a click on Pause, Enter goes on with the game" {
+  tab = enter_maze()
+  tab.click("Pause")
+  expect tab.is_visible("The corn is waiting")
+  tab.press("enter")
+  expect not tab.is_visible("The corn is waiting")
 }
 
 test "a tap or Enter on the button posts one scarecrow" {
