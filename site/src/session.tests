@@ -48,6 +48,13 @@ fn play_to_the_gate(tab: BrowserTab) -> List<Text> {
         css(".toasts"),
         ["Two are", "Just one more", "all three!"][goals.size - 1],
       )
+
+      // The model takes no break, so the two stay in step only if a pause changes nothing.
+      tab.press("escape")
+      for key in held { tab.key_up(key) }
+      held = []
+      wait(500ms)
+      tab.click("Keep walking")
     }
   }
 
