@@ -55,7 +55,7 @@ The proofs are about calls that return. They don't rule out a panic, and they'd 
 - It misses no change of the maze, is never 0.04 seconds behind the game, and has the winning frame.
 - Its moves are just the changes between its frames, at their true times. The number of moves at any time is that of the frame that's shown.
 
-**The page's handlers.** The compiler checks that no handler or task shifts a hedge except by a filmed frame of the game, that only the first-person canvas plays frames, and that only the title and the replay start a game (app.stet). That doesn't stop session.stet from putting a stored game in place of the current one, since the prover can't read a var that holds a `Maze`. No other file can assign that var, and the page's tests keep step with a separate game.
+**The page's handlers.** The compiler checks that no handler or task shifts a hedge except by a filmed frame of the game, that only the first-person canvas plays frames, and that only the title and the replay start a game (app.stet). Only current.stet can put one game in place of another, and all that it does is pass calls on. That file is only tested, since the prover can't read a var that holds a `Maze`.
 
 ## What's only tested
 
@@ -72,6 +72,6 @@ The sound's direction and its switch are tested, but nobody has listened to it. 
 
 - site/src/rules has the rules and their claims, and no vars or views. Start with field.stet, where the three rules meet. The page plays through outing.stet, which keeps a game and its film together.
 - site/src/paint draws the first-person picture (scene.stet), the map and the replay.
-- The rest of site/src is the page. session.stet has its state, and app.stet its screens.
+- The rest of site/src is the page. current.stet holds its game, session.stet the rest of its state, and app.stet its screens.
 
 It uses Stet's look, icons, dialog, toasts and shortcuts. The toasts are restyled as captions. The walking keys are handled by hand, since shortcuts hears presses and not held keys. The lantern's and the scarecrow's icons are drawn by hand, to match the game's own.

@@ -1,6 +1,7 @@
 // The canvas that shows what she sees. Its frames drive the game.
 import browser
 
+import ./current
 import ./paint/scene
 import ./paint/stalks
 import ./poster
@@ -19,7 +20,7 @@ fn animate(canvas: HTMLCanvasElement) {
     if session.phase == :title {
       scene.draw(pen, size, shapes, avenue, poster.lanterns, last_frame / 1000.0)
     } else if session.phase != :replay {
-      state = session.current.game
+      state = current.outing.game
       scene.draw(pen, size, shapes, state.field, state.lost_lanterns, state.seconds)
     }
 
@@ -39,7 +40,7 @@ pub view FirstPerson() {
       if session.phase == :title {
         "A scarecrow in the corn at night"
       } else {
-        words.surroundings(session.current.game.field)
+        words.surroundings(current.outing.game.field)
       }
     }
     on.mount={await animate(element)}

@@ -3,17 +3,17 @@ import browser
 import icons { Icon }
 
 import ./commands { ActionButton, LabeledButton }
+import ./current
 import ./glyphs { LanternGlyph, ScarecrowGlyph }
 import ./paint/memory_map
 import ./rules/field { scarecrow_count }
 import ./rules/game { lantern_count }
-import ./session
 import ./sound
 import ./surface
 import ./words
 
 pub view Hud() {
-  found = session.current.game.lanterns_found()
+  found = current.outing.game.lanterns_found()
 
   // The key makes the flash play again for each lantern.
   if found > 0 { <div class="flash" key={found}></div> }
@@ -47,7 +47,7 @@ view Progress(found: Int) {
     </div>
     <div>
       <p role="status">{words.goal(lantern_count - found)}</p>
-      <p role="timer">{words.clock(session.current.game.seconds)}</p>
+      <p role="timer">{words.clock(current.outing.game.seconds)}</p>
     </div>
   </div>
 }
@@ -55,7 +55,7 @@ view Progress(found: Int) {
 fn animate_map(canvas: HTMLCanvasElement) {
   pen = canvas.get_context("2d") else return
   loop {
-    memory_map.draw(pen, surface.fit(pen), session.current.game)
+    memory_map.draw(pen, surface.fit(pen), current.outing.game)
     _ = await Window.next_frame()
   }
 }
@@ -68,7 +68,7 @@ view MemoryMap() {
 }
 
 view Actions() {
-  carried = session.current.game.field.carried()
+  carried = current.outing.game.field.carried()
 
   <div class="actions">
     <LabeledButton does={:post} disabled={carried == 0}>
@@ -78,7 +78,7 @@ view Actions() {
     </LabeledButton>
     <LabeledButton
       does={:pick_up}
-      disabled={session.current.game.field.scarecrow_in_reach() is none}
+      disabled={current.outing.game.field.scarecrow_in_reach() is none}
     >
       <Icon name={icons.hand}/>
     </LabeledButton>

@@ -1,5 +1,5 @@
 // Where the replay has got to, and how fast it's going.
-import ./session
+import ./current
 
 pub const speeds = [1, 2, 4, 8]
 
@@ -13,23 +13,23 @@ pub fn restart() {
 }
 
 pub fn toggle() {
-  if @seconds == session.current.film.length() { restart() } else { @is_playing = not @is_playing }
+  if @seconds == current.outing.film.length() { restart() } else { @is_playing = not @is_playing }
 }
 
 pub fn seek(time: F64) {
   // The slider rounds its value, so its right end can be a hair short of the film's.
-  end = session.current.film.length()
+  end = current.outing.film.length()
   @seconds = if time.is_near(end, 0.001) { end } else { time }
   @is_playing = false
 }
 
-pub fn next_move() { seek(session.current.film.move_after(@seconds)) }
-pub fn previous_move() { seek(session.current.film.move_before(@seconds)) }
+pub fn next_move() { seek(current.outing.film.move_after(@seconds)) }
+pub fn previous_move() { seek(current.outing.film.move_before(@seconds)) }
 
 pub fn set_speed(times: Int) { @speed = times }
 
 pub fn advance(elapsed: F64) {
   if not @is_playing { return }
   @seconds += elapsed * F64(@speed)
-  if @seconds >= session.current.film.length() { seek(session.current.film.length()) }
+  if @seconds >= current.outing.film.length() { seek(current.outing.film.length()) }
 }

@@ -2,6 +2,7 @@
 import browser
 import icons { Icon }
 
+import ./current
 import ./paint/overhead
 import ./playback
 import ./rules/game { lantern_count, longest_frame }
@@ -14,7 +15,7 @@ fn animate(canvas: HTMLCanvasElement) {
   playback.restart()
   var last_frame = await Window.next_frame()
   loop {
-    overhead.draw(pen, surface.fit(pen), session.current.film, playback.seconds)
+    overhead.draw(pen, surface.fit(pen), current.outing.film, playback.seconds)
     now = await Window.next_frame()
     playback.advance(min((now - last_frame) / 1000.0, longest_frame))
     last_frame = now
@@ -37,7 +38,7 @@ pub view Replay() {
 }
 
 view Outcome() {
-  state = session.current.game
+  state = current.outing.game
 
   <header>
     if session.is_record { <span class="badge primary">"Your best time yet"</span> }
@@ -50,13 +51,13 @@ view Outcome() {
   <dl class="figures">
     <div><dt>"Time"</dt><dd>{words.clock(state.seconds)}</dd></div>
     <div><dt>"Lanterns"</dt><dd>"{state.lanterns_found()} of {lantern_count}"</dd></div>
-    <div><dt>"Hedges moved"</dt><dd>"{session.current.film.moves.size}"</dd></div>
+    <div><dt>"Hedges moved"</dt><dd>"{current.outing.film.moves.size}"</dd></div>
     <div><dt>"Surprises"</dt><dd>"{state.noticed}"</dd></div>
   </dl>
 }
 
 view Transport() {
-  recording = session.current.film
+  recording = current.outing.film
   seconds = playback.seconds
 
   <div class="transport glass">

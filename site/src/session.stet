@@ -1,13 +1,13 @@
-// The game that's being played, and which screen is showing.
+// Which screen is showing, and what the page does as a game goes on.
 import router
 import widgets/toasts
 
 import ./controls
+import ./current
 import ./records
 import ./remarks { Narrator }
 import ./rules/game { News }
 import ./rules/grid { Width }
-import ./rules/outing { Outing }
 import ./sound
 
 pub table Acreage | label: Str | width: Width {
@@ -18,12 +18,8 @@ pub table Acreage | label: Str | width: Width {
 
 pub type Phase = title | walking | paused | replay
 
-// This stands in until the first game starts.
-const unplayed = Outing(Acreage.field.width, 0)
-
 pub var phase = Phase.title
 pub var acreage = Acreage.field
-pub var current = unplayed
 pub var is_record = false
 var narrator = Narrator {}
 
@@ -35,7 +31,7 @@ fn new_seed() -> Int { Random.below(1_000_000) }
 pub fn choose(size: Acreage) { @acreage = size }
 
 pub fn start() {
-  @current = Outing(@acreage.width, @seed)
+  current.start(@acreage.width, @seed)
   @is_record = false
   @narrator = Narrator {}
   sound.wake()
@@ -81,31 +77,31 @@ task night_noises {
 
 pub fn advance(seconds: F64) {
   if @phase != :walking { return }
-  news = @current.advance(controls.steering(), seconds)
+  news = current.advance(controls.steering(), seconds)
   announce(news)
-  if @current.game.is_won { win() }
+  if current.outing.game.is_won { win() }
 }
 
 fn announce(news: News) {
   if news.shift is some(shift) {
-    sound.rustle(@current.game.field.player, shift.opened)
-    sound.rustle(@current.game.field.player, shift.closed)
+    sound.rustle(current.outing.game.field.player, shift.opened)
+    sound.rustle(current.outing.game.field.player, shift.closed)
   }
 
-  if news.found_lantern { sound.chime(@current.game.lanterns_found()) }
-  if @narrator.remark(@current.game, news) is some(remark) { toasts.show(remark.text) }
+  if news.found_lantern { sound.chime(current.outing.game.lanterns_found()) }
+  if @narrator.remark(current.outing.game, news) is some(remark) { toasts.show(remark.text) }
 }
 
 fn win() {
   sound.chime(game.lantern_count + 1)
-  @is_record = records.submit(@acreage.name, @current.game.seconds)
+  @is_record = records.submit(@acreage.name, current.outing.game.seconds)
   switch_to(:replay)
 }
 
-pub fn turn_around() { @current.turn_around() }
+pub fn turn_around() { current.turn_around() }
 
 pub fn post_scarecrow() {
-  if @current.post_scarecrow() {
+  if current.post_scarecrow() {
     sound.plant()
   } else {
     toasts.show("Both scarecrows are posted. Walk up to one to take it back.")
@@ -113,7 +109,7 @@ pub fn post_scarecrow() {
 }
 
 pub fn pick_up_scarecrow() {
-  if @current.pick_up_scarecrow() {
+  if current.pick_up_scarecrow() {
     sound.uproot()
   } else {
     toasts.show("There’s no scarecrow within reach.")
