@@ -16,9 +16,18 @@ It's a web page written in Stet, and drawn on a 2D canvas. Stet's pages are expe
 | Turn around | T | Use the button |
 | Pause, or switch the sound off | Esc, M | Use the buttons |
 
-Turn your back on a dead end, and it may open. Walk backward to keep a good corridor. Sparks over the corn lead to the lanterns, the moon stays in the north, and the pumpkins never move. The small map shows hedges as you last saw them, so it may be wrong.
+Turn your back on a dead end, and it may open. Walk backward to keep a good corridor. Sparks over the corn lead to the lanterns, the moon stays in the north, and the pumpkins never move. The small map shows the hedges that a scarecrow holds, and others as you saw them in the last 25 seconds, so it may be wrong.
 
 There are three sizes, and the browser keeps your best time in each. An address such as `/?maze=12` chooses the first maze, though how it moves depends on where you look.
+
+## Open questions
+
+The spec doesn't settle these.
+
+- Should just what's in the picture hold still? You hold about 100°, and the map shows all of that, though the picture is at most 87° wide, and about 60° on an upright phone.
+- Should a game survive a reload? Only the best times and the sound's switch do.
+- Should a time count as a best after "Same maze again", when you've seen the maze from above? It does.
+- Should switching the sound off cut short what's playing? It only stops new sounds, so a faint gust can go on for up to 7 seconds.
 
 ## The rules
 
@@ -28,7 +37,7 @@ There are three sizes, and the browser keeps your best time in each. An address 
 
 The corn moves about once a second, and never grows on top of you or a scarecrow. The border doesn't move. The game pauses when you leave its window.
 
-A lantern is found only from its own cell, within half a cell of it. You win by walking up to the gate with all three.
+A scarecrow is posted up to 0.7 cells ahead, and can be picked up from 0.85 cells if no hedge is in between. A lantern is found only from its own cell, within half a cell of it. You win by walking up to the gate with all three.
 
 ## What's proved
 
@@ -62,9 +71,9 @@ The proofs are about calls that return. They don't rule out a panic, and they'd 
 - That the corn does move, and that it finds a move whenever there is one.
 - That a gaze is about 100° wide and points the way its owner faces, and that `can_see` means what it should. A separate ray caster checks that, and also that nothing hidden is held still.
 - That the picture is narrower than the view that holds hedges still, in any shape of window.
-- Planting, walking, measuring distances, where a scarecrow is posted, and which one is picked up from how far.
+- Planting, walking, measuring distances, where a scarecrow is posted, how far you can reach, and which of two is picked up.
 - That a game can be won. An autopilot that knows only what it has seen wins in every size, and plays whole games on the page.
-- All that the page shows: its controls, pause, figures and best times, and pixels of the picture, the map and the replay.
+- All that the page shows: its controls, pause, figures and best times, how it fits the window, and pixels of the picture, the map and the replay.
 
 The sound's direction and its switch are tested, but nobody has listened to it. The frame rate has only been measured without a GPU. The picture drops its resolution while frames are slow.
 
