@@ -1,5 +1,5 @@
 // Positions and directions. They're integers, so that no rounding can hide a sliver of a hedge.
-import ./grid { Cell, Corner, Edge, Side, max_width }
+import ./grid { Cell, Corner, Edge, max_width }
 
 pub const cell_size = 10_000
 const extent = max_width * cell_size
@@ -18,18 +18,6 @@ pub fn center(cell: Cell) -> Point {
 // The distance is in cells.
 pub fn Point.distance_to(self, other: Point) -> F64 {
   F64(@x - other.x).hypot(F64(@y - other.y)) / F64(cell_size)
-}
-
-// How far it is to a side of the point's own cell, in cells.
-pub fn Point.distance_to_side(self, side: Side) -> F64 {
-  units = match side {
-    :north => @y % cell_size
-    :east => cell_size - @x % cell_size
-    :south => cell_size - @y % cell_size
-    :west => @x % cell_size
-  }
-
-  F64(units) / F64(cell_size)
 }
 
 type Component = Int where -2 * extent <= it <= 2 * extent
