@@ -28,6 +28,7 @@ The spec doesn't settle these.
 - Should a game survive a reload? Only the best times and the sound's switch do.
 - Should a time count as a best after "Same maze again", when you've seen the maze from above? It does.
 - Should switching the sound off cut short what's playing? It only stops new sounds, so a faint gust can go on for up to 7 seconds.
+- Should giving up add a last frame to the replay? It can end up to 0.04 seconds early, so its clock sometimes stops at 0:01 beside a time of 0:02.
 
 ## The rules
 
