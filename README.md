@@ -24,9 +24,6 @@ There are three sizes, and the browser keeps your best time in each. An address 
 
 The spec doesn't settle these.
 
-- Should just what's in the picture hold still? You hold about 100°, and the map shows all of that, though the picture is at most 87° wide, and about 60° on an upright phone.
-- Should a game survive a reload? Only the best times and the sound's switch do.
-- Should a time count as a best after "Same maze again", when you've seen the maze from above? It does.
 - Should switching the sound off cut short what's playing? It only stops new sounds, so a faint gust can go on for up to 7 seconds.
 - Should giving up add a last frame to the replay? It can end up to 0.04 seconds early, so its clock sometimes stops at 0:01 beside a time of 0:02.
 
@@ -39,6 +36,11 @@ The spec doesn't settle these.
 The corn moves about once a second, and never grows on top of you or a scarecrow. The border doesn't move. The game pauses when you leave its window.
 
 A scarecrow is posted up to 0.7 cells ahead, and can be picked up from 0.85 cells if no hedge is in between. A lantern is found only from its own cell, within half a cell of it. You win by walking up to the gate with all three.
+
+- You hold about 100° still, and the map shows all of it, though the picture is at most 87° wide, and about 60° on an upright phone. The rest is the corner of your eye, and it keeps the game the same on every screen.
+- A reload loses the game and its replay, since games are short. The best times and the sound's switch are kept.
+- A time after "Same maze again" counts as a best. Learning a maze is fair play.
+- The gate is chained and padlocked until you have all three lanterns, and you can see that when you stand against it.
 
 ## What's proved
 
