@@ -86,6 +86,14 @@ class Session {
   }
 
   pressButton(label) { return this.send(`[aria-label="${label}"]`, "PointerEvent", "pointerdown") }
+
+  // The page hears this window's writes as it would another tab's.
+  async switchInAnotherTab() {
+    const heard = new Promise(done => this.page.addEventListener("storage", done, { once: true }))
+    localStorage.muted = localStorage.muted !== "true"
+    await heard
+    await settled(() => {})
+  }
 }
 
 // Does something, and lets the page finish answering it.
@@ -96,8 +104,8 @@ function settled(act) {
 
 // Enters a small maze and takes the steps. Returns a function that gives both ears' samples from
 // one tick up to another.
-export async function record({ seed, mostTicks }, steps) {
-  localStorage.clear()
+export async function record({ seed, mostTicks, isMuted = false }, steps) {
+  localStorage.muted = isMuted
   const session = new Session(seed, mostTicks)
   const frame = Object.assign(document.createElement("iframe"), { src: "/?maze=4" })
   frame.rig = page => session.rig(page)

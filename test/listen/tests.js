@@ -71,4 +71,50 @@ await test("Sound, pressed in the first note of the third lantern's chime, stops
   expect(peak(heard(found + 2, found + 31)) === 0, "there's sound while it's off")
 })
 
+const switches = {
+  "the key": session => session.press("m"),
+  "the button": session => session.pressButton("Sound"),
+  "another tab": session => session.switchInAnotherTab(),
+  "the key, with the storage full": session => {
+    session.page.Storage.prototype.setItem = () => { throw new DOMException("", "QuotaExceededError") }
+    return session.press("m")
+  },
+}
+
+// She walks about, posting and picking up scarecrows, and flips the switch at these ticks.
+function recordRomp({ seed, isMuted, flips, flip }) {
+  const random = randomNumbers(seed)
+  return record({ seed, isMuted, mostTicks: 141 }, async session => {
+    await session.hold("w", true)
+    while (session.tick < 140) {
+      if (random() < 0.5) await session.press(" fft"[Math.floor(random() * 4)])
+      for (const tick of flips) if (tick === session.tick) await flip(session)
+      await session.wait(1)
+    }
+  })
+}
+
+for (const [way, flip] of Object.entries(switches)) {
+  await test(`by ${way}, she hears just what began since the sound was last switched on`, async () => {
+    // The shorter breaks are over before a sound could fade.
+    for (const [seed, length] of [0, 1, 2, 7, 20].entries()) {
+      const random = randomNumbers(seed + way.length)
+      const [first, second] = [0, 30].map(from => from + Math.floor(random() * 10))
+      const flips = [first, first + length, second, second + length]
+      const heard = await recordRomp({ seed, flips, flip })
+
+      for (const [off, on, end] of [flips.slice(0, 3), [...flips.slice(2), 140]]) {
+        const afresh = await recordRomp({ seed, isMuted: true, flips: [on], flip })
+        expect(peak(afresh(0, on)) === 0, "a game that starts muted makes a sound")
+        expect(peak(heard(off + 1, on)) === 0, `there's sound while it's off, with flips at ${flips}`)
+        expect(isSame(heard(off + 1, end), afresh(off + 1, end)), `a sound outlasts flips at ${flips}`)
+      }
+
+      // By now even a gust that was cut off would have ended.
+      const usual = (await recordRomp({ seed, flips: [] }))(130, 140)
+      expect(peak(usual) > 0 && isSame(heard(130, 140), usual), "it isn't as loud as ever")
+    }
+  })
+}
+
 await fetch("/", { method: "POST", body: JSON.stringify(failures) })
