@@ -6,6 +6,7 @@ It's a web page written in Stet, and drawn on a 2D canvas. Stet's pages are expe
 
     stet run --watch    # serves it, and prints its address
     stet test           # most of the page's tests need Chromium
+    stet test --scripts # also records the sound, which needs Python
     stet prove
 
 | To | Press | Or |
@@ -24,7 +25,6 @@ There are three sizes, and the browser keeps your best time in each. An address 
 
 The spec doesn't settle these.
 
-- Should switching the sound off cut short what's playing? It only stops new sounds, so a faint gust can go on for up to 7 seconds.
 - Should giving up add a last frame to the replay? It can end up to 0.04 seconds early, so its clock sometimes stops at 0:01 beside a time of 0:02.
 
 ## The rules
@@ -40,6 +40,7 @@ A scarecrow is posted up to 0.7 cells ahead, and can be picked up from 0.85 cell
 - You hold about 100° still, and the map shows all of it, though the picture is at most 87° wide, and about 60° on an upright phone. The rest is the corner of your eye, and it keeps the game the same on every screen.
 - A reload loses the game and its replay, since games are short. The best times and the sound's switch are kept.
 - A time after "Same maze again" counts as a best. Learning a maze is fair play.
+- Switching the sound off silences the game within a tenth of a second, even if it's done in another tab. A sound that was playing or due doesn't come back, and once it's on again, new ones are as loud as ever.
 - The gate is chained and padlocked until you have all three lanterns, and you can see that when you stand against it.
 
 ## What's proved
@@ -77,8 +78,9 @@ The proofs are about calls that return. They don't rule out a panic, and they'd 
 - Planting, walking, measuring distances, where a scarecrow is posted, how far you can reach, and which of two is picked up.
 - That a game can be won. An autopilot that knows only what it has seen wins in every size, and plays whole games on the page.
 - All that the page shows: its controls, pause, figures and best times, how it fits the window, and pixels of the picture, the map and the replay.
+- The sound's direction, and its switch. test/listen.py records the built page's sound, and checks it sample by sample.
 
-The sound's direction and its switch are tested, but nobody has listened to it. The frame rate has only been measured without a GPU. The picture drops its resolution while frames are slow.
+Nobody has listened to the sound. The frame rate has only been measured without a GPU. The picture drops its resolution while frames are slow.
 
 ## The code
 

@@ -7,12 +7,16 @@ import ./rules/field { Pose }
 import ./rules/grid { Edge }
 import ./rules/vector { Vector }
 
-data Speaker { context: AudioContext, noise: AudioBuffer }
+// Every sound goes out by the `outlet`, so that they can all be cut off at once.
+data Speaker { context: AudioContext, noise: AudioBuffer, outlet: GainNode }
 
 // `pan` runs from -1 on her left to 1 on her right. The times are in seconds.
 data Envelope { volume: F64, length: F64, delay: F64 = 0.0, attack: F64 = 0.01, pan: F64 = 0.0 }
 
-live mute_setting = storage.slot("muted", false)
+// A sound that stopped any quicker would click.
+const fade_seconds = 0.02
+
+live mute_setting = storage.slot("muted", false, on.outside_change: cut_off_if_muted())
 pub live is_muted = @mute_setting.value
 
 var speaker: Speaker? = none
@@ -23,10 +27,30 @@ pub fn wake() {
   samples = 65_536
   noise = AudioBuffer(length: samples, sample_rate: 44_100)
   noise.copy_to_channel(Random.bytes(samples).map(byte => F32(byte) / 127.5 - 1.0), 0)
-  @speaker = Speaker { context: AudioContext(), noise }
+  context = AudioContext()
+  @speaker = Speaker { context, noise, outlet: open_outlet(context) }
 }
 
-pub fn toggle() { @mute_setting.set(not @is_muted) }
+fn open_outlet(context: AudioContext) -> GainNode {
+  outlet = GainNode(context)
+  outlet.connect(context.destination)
+  outlet
+}
+
+pub fn toggle() {
+  @mute_setting.set(not @is_muted)
+  cut_off_if_muted()
+}
+
+// The outlet closes for good on all that's playing or due, and later sounds get a new one.
+fn cut_off_if_muted() {
+  if @is_muted and edit @speaker is some(speaker) {
+    now = speaker.context.current_time
+    speaker.outlet.gain.set_value_at_time(1.0, now)
+    speaker.outlet.gain.linear_ramp_to_value_at_time(0.0, now + fade_seconds)
+    speaker.outlet = open_outlet(speaker.context)
+  }
+}
 
 // She can hear which side a moving hedge is on, and roughly how near.
 pub fn rustle(listener: Pose, edge: Edge) {
@@ -82,7 +106,7 @@ fn anywhere() -> F64 { F64(Random.below(201) - 100) / 100.0 }
 fn tone(pitch: F64, envelope: Envelope) {
   if @speaker is some(speaker) and not @is_muted {
     source = OscillatorNode(speaker.context, frequency: pitch)
-    play(speaker.context, source, source, envelope)
+    play(speaker, source, source, envelope)
   }
 }
 
@@ -91,16 +115,12 @@ fn hiss(pitch: F64, envelope: Envelope) {
     source = AudioBufferSourceNode(speaker.context, buffer: speaker.noise, loop_value: true)
     band = BiquadFilterNode(speaker.context, type: :bandpass, frequency: pitch)
     source.connect(band)
-    play(speaker.context, source, band, envelope)
+    play(speaker, source, band, envelope)
   }
 }
 
-fn play(
-  context: AudioContext,
-  source: AudioScheduledSourceNode,
-  output: AudioNode,
-  envelope: Envelope,
-) {
+fn play(speaker: Speaker, source: AudioScheduledSourceNode, output: AudioNode, envelope: Envelope) {
+  context = speaker.context
   start = context.current_time + envelope.delay
   level = GainNode(context, gain: 0.0)
   level.gain.set_value_at_time(0.0, start)
@@ -109,7 +129,7 @@ fn play(
   panner = StereoPannerNode(context, pan: envelope.pan)
   output.connect(level)
   level.connect(panner)
-  panner.connect(context.destination)
+  panner.connect(speaker.outlet)
   source.start(start)
   source.stop(start + envelope.length)
 }
