@@ -1,4 +1,4 @@
-import test_tabs { BrowserTab, css, role, wait }
+import test_tabs { BrowserTab, css, open_blank_tab, role, wait }
 
 import ./rules/game { Game, News, Steering }
 import ./rules/grid
@@ -101,6 +101,54 @@ test "the slider's right end shows a move that was made in the last frame" {
   tab = give_up_at_move(1)
   tab.press_in("Time in the replay", "end")
   expect tab.texts(css(".moves")) == ["Move 1 of 1"]
+}
+
+// No frame has been played when this returns.
+fn enter_maze_12() -> BrowserTab {
+  tab = open_blank_tab()
+  tab.resize(720, 480)
+  tab.set_frame_rate(60)
+  tab.visit("/?maze=12")
+  tab.click("Enter the maze")
+  tab
+}
+
+test "if she gives up just as the clock reaches 0:02, the replay's clock gets there too" {
+  set_time_limit(120s)
+  tab = enter_maze_12()
+  wait(1900ms)
+  while tab.texts(role(:timer)) != ["0:02"] { wait(8ms) }
+  give_up(tab)
+  tab.click("8×")
+  wait(500ms)
+  expect tab.texts(css("dd"))[0] == "0:02" and tab.is_visible("Play")
+  expect tab.texts(role(:timer)) == ["0:02"] and tab.texts(css(".moves")) == ["Move 1 of 1"]
+}
+
+test "the replay's end shows a post or a pick-up that came after the last frame" {
+  set_time_limit(120s)
+  is_picked_up = each(false, true)
+  tab = enter_maze()
+  tab.press("space")
+  if is_picked_up {
+    wait(200ms)
+    tab.press("f")
+  }
+
+  give_up(tab)
+  wait(500ms)
+  hat = color_on(tab, overhead_picture, 7, Vector { x: 3.5, y: 5.8 })
+  expect ((hat.r, hat.g, hat.b) == (0x43, 0x88, 0xb0)) == not is_picked_up
+}
+
+test "a game that's given up before its first frame shows the maze as it was planted" {
+  set_time_limit(120s)
+  tab = enter_maze_12()
+  give_up(tab)
+  expect shows_the_hedges_of(tab, Game(7, 12))
+  expect tab.texts(css("dd")) == ["0:00", "0 of 3", "0", "0"] and tab.is_visible("Move 0 of 0")
+  expect tab.attribute("Time in the replay", "max") == "0"
+  expect tab.stored(:local, "best-times") is none
 }
 
 type Way = key | pointer | steps | play
