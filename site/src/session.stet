@@ -26,6 +26,16 @@ var narrator = Narrator {}
 // An address such as /?maze=12 chooses the first maze, so that two people can try the same one.
 var seed = router.query("maze")?.to_int() else new_seed()
 
+// However she comes to the replay, it ends just where her game did.
+tested claim if @phase == :replay {
+  (end, state) = (current.outing.film.last_frame(), current.outing.game)
+  end.seconds == state.seconds
+    and end.plan.value == state.field.maze.plan
+    and end.player == state.field.player
+    and end.scarecrows == state.field.scarecrows
+    and end.lost_lanterns == state.lost_lanterns
+}
+
 fn new_seed() -> Int { Random.below(1_000_000) }
 
 pub fn choose(size: Acreage) { @acreage = size }
