@@ -21,12 +21,6 @@ Turn your back on a dead end, and it may open. Walk backward to keep a good corr
 
 There are three sizes, and the browser keeps your best time in each. An address such as `/?maze=12` chooses the first maze, though how it moves depends on where you look.
 
-## Open questions
-
-The spec doesn't settle these.
-
-- Should giving up add a last frame to the replay? It can end up to 0.04 seconds early, so its clock sometimes stops at 0:01 beside a time of 0:02.
-
 ## The rules
 
 1. No hedge appears or vanishes while you or a posted scarecrow can see any part of its place. Each of you sees about 100°, to any distance, and only hedges and their corners block the view.
@@ -41,6 +35,7 @@ A scarecrow is posted up to 0.7 cells ahead, and can be picked up from 0.85 cell
 - A reload loses the game and its replay, since games are short. The best times and the sound's switch are kept.
 - A time after "Same maze again" counts as a best. Learning a maze is fair play.
 - Switching the sound off silences the game within a tenth of a second, even if it's done in another tab. A sound that was playing or due doesn't come back, and once it's on again, new ones are as loud as ever.
+- A replay ends just where its game did, whether you won or gave up, even if you posted or picked up a scarecrow in the last instant. Giving up takes no time, and moves no hedge.
 - The gate is chained and padlocked until you have all three lanterns, and you can see that when you stand against it.
 
 ## What's proved
@@ -65,7 +60,8 @@ The proofs are about calls that return. They don't rule out a panic, and they'd 
 **The replay's film** (film.stet and outing.stet)
 
 - Each of its frames has the time, maze, player, scarecrows and lanterns of the game at that moment. They're in order, and none is changed later.
-- It misses no change of the maze, is never 0.04 seconds behind the game, and has the winning frame.
+- It misses no change of the maze, and is never 0.04 seconds behind the game.
+- After a win or `Outing.give_up`, its last frame is the game as it ended, and that's the frame for the replay's end. Giving up changes nothing in the game, and adds no move. That the page films this frame before it opens the replay is only tested, after every event in the page's tests.
 - Its moves are just the changes between its frames, at their true times. The number of moves at any time is that of the frame that's shown.
 
 **The page's handlers.** The compiler checks that no handler or task shifts a hedge except by a filmed frame of the game, that only the first-person canvas plays frames, and that only the title and the replay start a game (app.stet). Only current.stet can put one game in place of another, and all that it does is pass calls on. That file is only tested, since the prover can't read a var that holds a `Maze`.

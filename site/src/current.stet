@@ -14,3 +14,4 @@ pub fn advance(steering: Steering, seconds: F64) -> News { @outing.advance(steer
 pub fn turn_around() { @outing.turn_around() }
 pub fn post_scarecrow() -> Bool { @outing.post_scarecrow() }
 pub fn pick_up_scarecrow() -> Bool { @outing.pick_up_scarecrow() }
+pub fn give_up() { @outing.give_up() }

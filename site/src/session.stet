@@ -48,7 +48,10 @@ pub fn start() {
   switch_to(:walking)
 }
 
-pub fn give_up() { switch_to(:replay) }
+pub fn give_up() {
+  current.give_up()
+  switch_to(:replay)
+}
 
 pub fn leave() {
   @seed = new_seed()

@@ -75,18 +75,27 @@ pub fn Film.record(edit self, state: Game, shift: Shift?) {
     @moves.push(Move { seconds: state.seconds, shift: made })
     @frames.push(frame_of(state, Frozen.of(state.field.maze.plan), @moves.size))
   } else if state.is_won or state.seconds - @length() >= seconds_between_frames {
-    @frames.push(frame_of(state, @last_frame().plan, @moves.size))
+    @add_frame(state)
   }
+}
+
+// Films a game whose maze hasn't changed since the last frame, however recent that was.
+pub fn Film.add_frame(edit self, state: Game) {
+  proved require @length() <= state.seconds
+  proved require identical(@last_frame().plan.value, state.field.maze.plan)
+
+  @frames.push(frame_of(state, @last_frame().plan, @moves.size))
 }
 
 pub fn Film.last_frame(self) -> read Frame { @frames[@frames.size - 1] }
 pub fn Film.length(self) -> F64 { @last_frame().seconds }
 
-// The position of the frame that shows this time.
+// The position of the frame that shows this time. If two have the same time, it's the later one.
 pub fn Film.index_at(self, seconds: F64) -> Int {
   claim 0 <= result < @frames.size
   claim result == 0 or @frames[result].seconds <= seconds
   claim if @frames.get(result + 1) is some(next) { not (next.seconds <= seconds) }
+  claim if seconds >= @length() { result == @frames.size - 1 }
 
   max(@frames.partition_point(frame => frame.seconds <= seconds) - 1, 0)
 }

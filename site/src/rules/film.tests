@@ -39,3 +39,15 @@ test "a game that's given up at once still has a frame to show" {
   recording = Film(Game(5, 1))
   expect recording.length() == 0.0 and recording.index_at(each(-1.0, 0.0, 9.0)) == 0
 }
+
+test "a post in the very instant of a move is at the film's end, and the move still counts" {
+  var played = Outing(5, 1)
+  while played.advance(game.Steering {}, 0.1).shift is none {}
+  expect played.post_scarecrow()
+  played.give_up()
+
+  recording = played.film
+  expect recording.length() == played.game.seconds
+  expect recording.frames[recording.index_at(recording.length())].scarecrows.size == 1
+  expect recording.moves_by(recording.length()).size == 1
+}

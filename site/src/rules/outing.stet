@@ -65,3 +65,11 @@ pub fn Outing.pick_up_scarecrow(edit self) -> Bool {
 }
 
 pub fn Outing.turn_around(edit self) { @game.turn_around() }
+
+// The film ends on the game just as she leaves it. This takes no time, and moves no hedge.
+pub fn Outing.give_up(edit self) {
+  claim @film.last_frame().shows(@game)
+  claim identical(@game, old @game) and identical(@film.moves, old @film.moves)
+
+  @film.add_frame(@game)
+}
