@@ -1,44 +1,18 @@
-import test_tabs { BrowserTab, css, open_blank_tab, role, wait }
+import test_tabs { BrowserTab, css, role, wait }
 
+import ./pilot { Pilot, enter_patch }
 import ./rules/autopilot
 import ./rules/game { Game, Steering }
 import ./words
 
 with test_tabs
 
-fn keys_for(steering: Steering) -> List<Text> {
-  var keys = List<Text>()
-  if steering.walk > 0.0 { keys.push("up") }
-  if steering.turn < 0.0 { keys.push("left") }
-  if steering.turn > 0.0 { keys.push("right") }
-  keys
-}
-
-// At eight frames a second, each frame is cut to `longest_frame`, so a model can keep exact step.
-fn enter_patch(best_times: Str) -> BrowserTab {
-  tab = open_blank_tab()
-  tab.resize(360, 400)
-  tab.set_frame_rate(8)
-  tab.store(:local, "best-times", best_times)
-  tab.visit("/?maze=4")
-  tab.click(css(".sizes button", showing: "Patch"))
-  wait(250ms)
-  tab.click("Enter the maze")
-  tab
-}
-
 // Presses the keys that win the game, and returns the figures that the last screen should show.
 fn play_to_the_gate(tab: BrowserTab) -> List<Text> {
-  var model = Game(5, 4), held = List<Text>(), moves = 0, surprises = 0, goals = List<Text>()
-  while not model.is_won {
-    steering = autopilot.steer(model)
-    wanted = keys_for(steering)
-    for key in held.filter(it => not wanted.has(it)) { tab.key_up(key) }
-    for key in wanted.filter(it => not held.has(it)) { tab.key_down(key) }
-    held = wanted
-
-    wait(125ms)
-    news = model.advance(steering, game.longest_frame)
+  var player = Pilot { tab, model: Game(5, 4) }
+  var moves = 0, surprises = 0, goals = List<Text>()
+  while not player.model.is_won {
+    news = player.play_frame(autopilot.steer(player.model))
     if news.shift is not none { moves += 1 }
     surprises += news.surprises.size
     if news.found_lantern {
@@ -51,20 +25,19 @@ fn play_to_the_gate(tab: BrowserTab) -> List<Text> {
 
       // The model takes no break, so the two stay in step only if a pause changes nothing.
       tab.press("escape")
-      for key in held { tab.key_up(key) }
-      held = []
+      player.hold_keys(Steering {})
       wait(500ms)
       tab.click("Keep walking")
     }
   }
 
   expect goals == ["Find 2 lanterns", "Find the last lantern", "Get back to the gate"]
-  [words.clock(model.seconds), "3 of 3", "{moves}", "{surprises}"]
+  [words.clock(player.model.seconds), "3 of 3", "{moves}", "{surprises}"]
 }
 
 test "a whole game ends at the gate, and a quicker time becomes the record" {
   set_time_limit(5m)
-  tab = enter_patch(`{"seconds": {"patch": 500, "farm": 754}}`)
+  tab = enter_patch(4, best_times: `{"seconds": {"patch": 500, "farm": 754}}`)
   figures = play_to_the_gate(tab)
   expect tab.is_visible("You’re out!") and tab.texts(css("dd")) == figures
   expect tab.is_visible("Your best time yet")
@@ -76,7 +49,7 @@ test "a whole game ends at the gate, and a quicker time becomes the record" {
 
 test "neither a slower time nor giving up changes the record" {
   set_time_limit(5m)
-  tab = enter_patch(`{"seconds": {"patch": 5}}`)
+  tab = enter_patch(4, best_times: `{"seconds": {"patch": 5}}`)
   tab.click("Pause")
   tab.click("Give up and see the replay")
   tab.click("Same maze again")
