@@ -1,8 +1,9 @@
 import test_tabs { BrowserTab, css, wait }
 
 import ./pilot { Pilot, enter_patch }
+import ./remarks { Remark }
 import ./rules/autopilot
-import ./rules/game { Game }
+import ./rules/game { Game, Steering }
 
 with test_tabs
 
@@ -35,4 +36,56 @@ test "in a small window, neither a short caption nor the longest covers anything
   }
 
   for (width, height) in sizes { expect_a_clear_caption(tab, width, height) }
+}
+
+// The corners of each layout's range, where it has the least room or the largest map.
+const windows = [
+  (320, 568), (640, 441), (640, 700),    // Narrow
+  (568, 320), (640, 440),                // Narrow and low
+  (641, 320), (720, 440), (1_001, 320),  // Low
+  (641, 441), (1_000, 441),              // Middling
+  (1_001, 441), (1_001, 1_040),          // Wide
+]
+
+// Returns the caption's text.
+fn try_every_window(tab: BrowserTab) -> Text {
+  for (width, height) in windows { expect_a_clear_caption(tab, width, height) }
+
+  // A small picture is quicker to play in.
+  tab.resize(320, 320)
+  tab.texts(css(".toast"))[0]
+}
+
+fn try_every_caption(has_touch: Bool) {
+  tab = enter_patch(7, has_touch: has_touch)
+  var player = Pilot { tab, model: Game(5, 7) }, tried = Set.of([try_every_window(tab)])
+
+  // She backs into the gate, and on her way round this maze then hears all but the frost's remark.
+  while tried.size < Remark.all.size - 1 {
+    expect not player.model.is_won
+    is_starting = player.model.seconds < 0.15
+    _ = player.play_frame(
+      if is_starting { Steering { walk: -1.0 } } else { autopilot.steer(player.model) }
+    )
+    if tab.texts(css(".toast")).any(text => not tried.has(text)) {
+      tried.add(try_every_window(tab))
+    }
+  }
+
+  for key in ["f", "space", "space", "space"] {
+    tab.press(key)
+    tried.add(try_every_window(tab))
+  }
+
+  expect Remark.all.all(remark => tried.has(remark.text)) and tried.size == Remark.all.size + 2
+}
+
+test "with a mouse, every caption shows whole and covers nothing, in any window" {
+  set_time_limit(10m)
+  try_every_caption(has_touch: false)
+}
+
+test "by touch, every caption shows whole and covers nothing, in any window" {
+  set_time_limit(10m)
+  try_every_caption(has_touch: true)
 }
