@@ -36,6 +36,7 @@ A scarecrow is posted up to 0.7 cells ahead, and can be picked up from 0.85 cell
 - A time after "Same maze again" counts as a best. Learning a maze is fair play.
 - Switching the sound off silences the game within a tenth of a second, even if it's done in another tab. A sound that was playing or due doesn't come back, and once it's on again, new ones are as loud as ever.
 - A replay ends just where its game did, whether you won or gave up, even if you posted or picked up a scarecrow in the last instant. Giving up takes no time, and moves no hedge.
+- A caption shows whole, and covers no button, nor the lanterns and clock, nor the map, in any window from 320 by 568 or 568 by 320 upward.
 - The gate is chained and padlocked until you have all three lanterns, and you can see that when you stand against it.
 
 ## What's proved
@@ -73,7 +74,7 @@ The proofs are about calls that return. They don't rule out a panic, and they'd 
 - That the picture is narrower than the view that holds hedges still, in any shape of window.
 - Planting, walking, measuring distances, where a scarecrow is posted, how far you can reach, and which of two is picked up.
 - That a game can be won. An autopilot that knows only what it has seen wins in every size, and plays whole games on the page.
-- All that the page shows: its controls, pause, figures and best times, how it fits the window, and pixels of the picture, the map and the replay.
+- All that the page shows: its controls, pause, figures and best times, how it fits the window, and pixels of the picture, the map and the replay. Every caption is tried in the tightest windows of each layout, with a mouse and by touch, but only in the fonts that the test's browser has.
 - The sound's direction, and its switch. test/listen.py records the built page's sound, and checks it sample by sample.
 
 Nobody has listened to the sound. The frame rate has only been measured without a GPU. The picture drops its resolution while frames are slow.

@@ -12,6 +12,7 @@
   --flame: #ffb347;
   --frost: #9fe3ff;
   --rim: #ffffff26;
+  --map-size: clamp(120px, 25vmin, 260px);
 }
 
 body { background: var(--night) }
@@ -35,6 +36,7 @@ dialog { background: #1a1838; color: var(--cream) }
 .toast { border: 1px solid var(--rim); background: #12112be6; color: var(--cream); font: italic 1.1rem/1.3 var(--font-heading); text-align: center }
 .toast ~ .toast, .toast button, main:not(.walking) .toasts { display: none }
 
+/* Where the sky is too narrow they go above the buttons, or beside them, or else under the map. */
 @media (max-width: 1000px) { .toasts { --toasts-inset: auto 0 84px 0 } }
-@media (max-height: 440px) { .toasts { --toasts-inset: auto auto 16px 16px } }
-@media (max-width: 640px) { .toasts { --toasts-inset: 170px 0 auto 0 } }
+@media (max-height: 440px) and (width > 640px) { .toasts { --toasts-inset: auto auto 16px 16px; max-width: calc(100vw - 380px) } }
+@media (max-width: 640px) { .toasts { --toasts-inset: calc(var(--map-size) + 50px) 0 auto 0 } }

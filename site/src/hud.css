@@ -16,7 +16,7 @@
 .switches { display: grid; gap: 8px }
 .switches :global(button) { width: 42px; height: 42px }
 .map { margin: 0; padding: 4px 4px 8px; background: #12112bf2 }
-.map canvas { display: block; width: clamp(120px, 25vmin, 260px); height: clamp(120px, 25vmin, 260px) }
+.map canvas { display: block; width: var(--map-size); height: var(--map-size) }
 .map figcaption { margin: 0; color: var(--dim); font: italic .85rem var(--font-heading); text-align: center }
 
 .actions { position: absolute; inset: auto 0 0; display: flex; justify-content: center; gap: 10px }
