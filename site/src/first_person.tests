@@ -4,16 +4,16 @@ import ./visits { enter_maze, hold, picture }
 
 with test_tabs
 
-fn is_barn_red(pixel: TestColor) -> Bool { pixel.r > 100 and pixel.r > 2 * pixel.g }
+fn is_barn_red(pixel: TestColor) -> Bool { 60 < pixel.r < 120 and pixel.r > 2 * pixel.g }
 
 test "the moon is ahead at the start, and the red gate is behind" {
   tab = enter_maze()
   moon = tab.color_at(picture, 375.0, 100.0)
   expect moon.r > 220 and moon.g > 180
-  expect not is_barn_red(tab.color_at(picture, 480.0, 180.0))
+  expect not is_barn_red(tab.color_at(picture, 375.0, 340.0))
 
   hold(tab, "left", 1300ms)
-  expect is_barn_red(tab.color_at(picture, 480.0, 180.0))
+  expect is_barn_red(tab.color_at(picture, 375.0, 340.0))
 }
 
 test "the picture follows the window's size" {
