@@ -74,7 +74,7 @@ The proofs are about calls that return. They don't rule out a panic, and they'd 
 - That the picture is narrower than the view that holds hedges still, in any shape of window.
 - Planting, walking, measuring distances, where a scarecrow is posted, how far you can reach, and which of two is picked up.
 - That a game can be won. An autopilot that knows only what it has seen wins in every size, and plays whole games on the page.
-- All that the page shows: its controls, pause, figures and best times, how it fits the window, and pixels of the picture, the map and the replay. Every caption is tried in the tightest windows of each layout, with a mouse and by touch, but only in the fonts that the test's browser has.
+- All that the page shows: its controls, pause, figures and best times, how it fits the window, and pixels of the picture, the gate and its padlock, the map and the replay. Every caption is tried in the tightest windows of each layout, with a mouse and by touch, but only in the fonts that the test's browser has.
 - The sound's direction, and its switch. test/listen.py records the built page's sound, and checks it sample by sample.
 
 Nobody has listened to the sound. The frame rate has only been measured without a GPU. The picture drops its resolution while frames are slow.

@@ -40,3 +40,6 @@ dialog { background: #1a1838; color: var(--cream) }
 @media (max-width: 1000px) { .toasts { --toasts-inset: auto 0 84px 0 } }
 @media (max-height: 440px) and (width > 640px) { .toasts { --toasts-inset: auto auto 16px 16px; max-width: calc(100vw - 380px) } }
 @media (max-width: 640px) { .toasts { --toasts-inset: calc(var(--map-size) + 50px) 0 auto 0 } }
+
+/* On a small phone's side, a caption under the map would hide the gate's padlock. */
+@media (max-width: 640px) and (orientation: landscape) { .toasts { --toasts-inset: 112px auto auto 10px; max-width: 42vw } }

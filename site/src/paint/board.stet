@@ -10,7 +10,15 @@ const bare_wood = hex(0x64504a)
 const grain_distance = 2.2
 
 // It runs between two spots on a facade, and `tip` is how far its far end comes to a point.
-pub data Board { from: Vector, to: Vector, width: F64, paint: Color, seed: Int, tip: F64 = 0.0, casts_shadow: Bool = false }
+pub data Board {
+  from: Vector,
+  to: Vector,
+  width: F64,
+  paint: Color,
+  seed: Int,
+  tip: F64 = 0.0,
+  casts_shadow: Bool = false,
+}
 
 pub fn Board.draw(self, face: Facade) {
   point = @spot(1.0 + @tip / (@to - @from).length(), 0.5)
@@ -18,7 +26,7 @@ pub fn Board.draw(self, face: Facade) {
   if @casts_shadow { face.fill([@strip(-0.22, 0.0)], shadow, opacity: 0.5) }
   face.fill_along(whole, @paint, @from, @to)
 
-  // The grain is slow to paint, so it fades out before it's too far off to see.
+  // The grain is slow to paint, so it fades out with distance.
   detail = min(grain_distance - face.distance(), 1.0)
   if detail > 0.0 { @draw_grain(face, detail) }
 }
@@ -32,7 +40,7 @@ fn Board.draw_grain(self, face: Facade, strength: F64) {
   for size in [1.0, 0.5] { face.fill([@knot(size)], shadow, opacity: 0.3 * strength) }
 }
 
-// Both run from 0 to 1.
+// `along` and `across` each run from 0 to 1.
 fn Board.spot(self, along: F64, across: F64) -> Vector {
   run = @to - @from
   @from + run * along + Vector { x: -run.y, y: run.x } * ((across - 0.5) * @width / run.length())
@@ -54,10 +62,10 @@ fn Board.knot(self, size: F64) -> Shape {
 }
 
 // Slivers that run with the grain, and bend round the knot. Their sizes are shares of the board's.
-fn Board.streaks(self, kind: Int, count: Int, longest: F64, thickness: F64) -> List<Shape> {
+fn Board.streaks(self, first_seed: Int, count: Int, longest: F64, thickness: F64) -> List<Shape> {
   (knot_along, knot_across) = @knot_place()
   List.filled_by(count, index => {
-    seed = kind + index * 4
+    seed = first_seed + index * 4
     length = longest * (0.4 + 0.6 * @chance(seed))
     start = (1.0 - length) * @chance(seed + 1)
     lane = 0.5 + (0.84 - 2.0 * thickness) * ((F64(index) + @chance(seed + 2)) / F64(count) - 0.5)

@@ -4,10 +4,10 @@ import ../rules/vector { Vector }
 import ./board { Board }
 import ./brush { noise }
 import ./color { hex }
-import ./facade { Facade }
+import ./facade { Facade, oval }
 import ./ironwork
 import ./lantern
-import ./stage { Stage }
+import ./stage { Stage, flame }
 
 pub const half_width = 0.33
 
@@ -30,9 +30,32 @@ pub fn draw(stage: Stage, middle: Vector, lanterns_found: Int) {
     for y in [low_rail, high_rail] { ironwork.draw_hinge(face, Vector { x: side * post, y }) }
   }
 
+  if lanterns_found < lantern_count { draw_lock(face) } else { draw_crack_of_light(face) }
   for hook in 0..lantern_count {
     place = middle + Vector { x: 0.16 - F64(hook) * 0.16, y: -0.02 }
     lantern.draw(stage, place, 0.58, 0.6, hook < lanterns_found)
+  }
+}
+
+// The padlock hangs before her eyes. Its chain runs from post to post, so she sees that even if
+// she's standing to one side.
+fn draw_lock(face: Facade) {
+  hook = Vector { y: 0.4 }
+  for side in [-1.0, 1.0] {
+    ironwork.draw_chain(face, hook + Vector { x: side * post }, hook + Vector { x: side * 0.012 })
+  }
+
+  ironwork.draw_padlock(face, hook)
+}
+
+// Once they're unlocked, the doors are just ajar.
+fn draw_crack_of_light(face: Facade) {
+  for width in [0.003, 0.005, 0.008, 0.013, 0.02, 0.03] {
+    face.fill(
+      [oval(Vector { y: 0.272 }, width, 0.272, corners: 24)],
+      flame,
+      opacity: 0.0025 / width,
+    )
   }
 }
 
