@@ -62,7 +62,7 @@ The proofs are about calls that return. They don't rule out a panic, and they'd 
 
 - Each of its frames has the time, maze, player, scarecrows and lanterns of the game at that moment. They're in order, and none is changed later.
 - It misses no change of the maze, and is never 0.04 seconds behind the game.
-- After a win or `Outing.give_up`, its last frame is the game as it ended, and that's the frame for the replay's end. Giving up changes nothing in the game, and adds no move. That the page films this frame before it opens the replay is only tested, after every event in the page's tests.
+- After a win or `Outing.give_up`, its last frame is the game as it ended, and that's the frame for the film's last moment. Giving up changes nothing in the game, and adds no move. It's only tested that the page films this frame before it opens the replay, and plays as far as it.
 - Its moves are just the changes between its frames, at their true times. The number of moves at any time is that of the frame that's shown.
 
 **The page's handlers.** The compiler checks that no handler or task shifts a hedge except by a filmed frame of the game, that only the first-person canvas plays frames, and that only the title and the replay start a game (app.stet). Only current.stet can put one game in place of another, and all that it does is pass calls on. That file is only tested, since the prover can't read a var that holds a `Maze`.
