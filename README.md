@@ -35,9 +35,46 @@ A scarecrow is posted up to 0.7 cells ahead, and can be picked up from 0.85 cell
 - A reload loses the game and its replay, since games are short. The best times and the sound's switch are kept.
 - A time after "Same maze again" counts as a best. Learning a maze is fair play.
 - Switching the sound off silences the game within a tenth of a second, even if it's done in another tab. A sound that was playing or due doesn't come back, and once it's on again, new ones are as loud as ever.
-- A replay ends just where its game did, whether you won or gave up, even if you posted or picked up a scarecrow in the last instant. Giving up takes no time, and moves no hedge.
+- M switches the sound on every screen, and in the pause dialog. Each has a Sound button that shows whether it's on.
+- A replay ends just where its game did, whether you won, gave up or were caught, even if you posted or picked up a scarecrow in the last instant. Giving up takes no time, and moves no hedge.
 - A caption shows whole, and covers no button, nor the lanterns and clock, nor the map, in any window from 320 by 568 or 568 by 320 upward.
 - The gate is chained and padlocked until you have all three lanterns, and you can see that when you stand against it.
+
+## Haunted games
+
+**Haunted** is a switch on the title screen, for any size. It's off when the page loads, and "Same maze again" keeps it. A maze's number plants the same hedges and lanterns either way, and the corn keeps its three rules. Haunted games have their own best times.
+
+**Waking.** Three Husks stand asleep in the northeast, northwest and southwest corners. They wake in that order, each two seconds of game time after you find your first, second and third lantern. A sleeping Husk never moves or catches.
+
+**Watching.** A cell is watched while you or a posted scarecrow stands in it, or sees any part of it with the gaze that holds hedges. The outside of its hedge doesn't count. Husks hold no hedge, and block neither your sight nor your way.
+
+**Hunting.** A Husk is ready once its cell has been unwatched for 0.7 seconds on end, since it woke or last stepped. It then considers the next cell on the shortest walk to yours, as the hedges stand now.
+
+- If that's your cell, it catches you from where it stands. That ends the game, and saves no time.
+- Otherwise, if that cell is watched or holds another Husk, it waits, still ready.
+- Otherwise it steps to that cell's middle, at once.
+
+In a frame you move first, then the Husks in waking order, and then the corn. Winning comes before being caught. A wait may run over by a frame.
+
+**These always hold:**
+
+1. No Husk moves or catches while its cell is watched, or steps into a watched cell. You never see one move.
+2. No Husk steps or catches through a hedge, and no two share a cell.
+3. A player who uses the scarecrows well can win in every size.
+
+**What you see and hear.**
+
+- Asleep, a Husk hangs its head. Awake, it reaches for you, and its eyes glow. It's frosted while a scarecrow watches its cell, even in its sleep. Nothing of it shows from a cell that you can't see.
+- You hear each step, from its side, and louder when it's near.
+- While an awake Husk is unwatched and at most three steps' walk away, a heart beats and the picture's edges redden. The red fades in and out, so it never flashes.
+- Captions tell you when each wakes, and teach you to look at it, walk backward, and post a scarecrow facing it. So does the pause dialog. The game's other remarks wait until there's been time to read of a waking.
+- The map shows a Husk that's being watched. Otherwise it marks where that Husk was last watched, for 25 seconds or until that cell is watched without it. It gives away nothing else.
+- The replay shows all three as asleep, held (by you or a scarecrow) or loose, and rings the one that caught you.
+
+Two cases follow from the rules that always hold:
+
+- If a Husk wakes while you're looking at it, only its eyes light up. It lifts its head and arms once you look away, since you never see one move.
+- Nothing moves after a catch, even in that frame. Otherwise the corn could close the gap, and the replay would end on a catch through a hedge.
 
 ## What's proved
 
