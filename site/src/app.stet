@@ -26,8 +26,7 @@ claim never uses Game.new except [session.start]
 claim never uses session.start except [Title, Replay]
 
 fn press_key(event: KeyEvent) {
-  if session.phase != :walking { return }
-  controls.hold_key(event)
+  if session.phase == :walking { controls.hold_key(event) }
   commands.press(event)
 }
 

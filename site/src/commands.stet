@@ -1,4 +1,5 @@
 // What she can do with one press of a key or a button.
+import icons { Icon }
 import widgets/shortcuts { Command }
 
 import ./session
@@ -16,9 +17,12 @@ pub const all: List<Command<Action>> = [
 
 var listener = shortcuts.Listener()
 
+// Unless she's walking, the other keys are left to the browser, so that Space can press a button.
+live available = all.filter(command => session.phase == :walking or command.id == :mute)
+
 // A held key counts once, so that a long press of Space doesn't post both scarecrows.
 pub fn press(event: KeyEvent) {
-  if @listener.press(event, all) is some(chosen) and not event.repeat { run(chosen) }
+  if @listener.press(event, @available) is some(chosen) and not event.repeat { run(chosen) }
 }
 
 pub fn run(chosen: Action) {
@@ -53,5 +57,11 @@ pub view LabeledButton(does: Action, children: view(), disabled: Bool = false) {
     children()
     <span class="label">{command.label}</span>
     <shortcuts.KeyCaps keys={command.keys}/>
+  </ActionButton>
+}
+
+pub view SoundButton() {
+  <ActionButton does={:mute} class="glass icon sound" aria-label="Sound" aria-pressed={not sound.is_muted}>
+    <Icon name={if sound.is_muted { icons.volume_x } else { icons.volume_2 }}/>
   </ActionButton>
 }

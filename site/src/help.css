@@ -1,6 +1,7 @@
 h2 { font: 700 1.9rem var(--font-heading) }
 ul { display: grid; gap: 6px; padding-left: 1.1em }
 b { color: var(--flame) }
+footer :global(.sound) { flex: none; margin-right: auto }
 
 .how { color: var(--dim); font-size: .9rem }
 .with-touch { display: none }

@@ -2,7 +2,7 @@
 import widgets/dialog
 import widgets/shortcuts
 
-import ./commands
+import ./commands { SoundButton }
 import ./session
 
 pub view HowToMove() {
@@ -10,8 +10,11 @@ pub view HowToMove() {
   <p class="how with-touch">"Drag up or down to walk, and sideways to turn."</p>
 }
 
-// The Escape that opened the dialog may still be held, and the browser would close it on a repeat.
-fn ignore_held_escape(event: KeyEvent) {
+// No key gets out of a dialog to the page's own handler.
+fn press_key(event: KeyEvent) {
+  commands.press(event)
+
+  // The Escape that opened the dialog may still be held, and the browser would close it on a repeat.
   if event.key == "Escape" and event.repeat { event.prevent_default() }
 }
 
@@ -19,7 +22,7 @@ pub view PauseDialog() {
   <dialog.Dialog
     aria-label="Paused"
     on.close={session.resume()}
-    on.keydown={ignore_held_escape(event)}
+    on.keydown={press_key(event)}
   >
     <h2>"The corn is waiting"</h2>
     <ul>
@@ -31,6 +34,7 @@ pub view PauseDialog() {
     <HowToMove/>
     <div class="with-keys"><shortcuts.Sheet commands={commands.all}/></div>
     <footer>
+      <SoundButton/>
       <button class="glass" on.click={session.give_up()}>"Give up and see the replay"</button>
       <button class="primary" autofocus on.click={session.resume()}>"Keep walking"</button>
     </footer>

@@ -2,13 +2,12 @@
 import browser
 import icons { Icon }
 
-import ./commands { ActionButton, LabeledButton }
+import ./commands { ActionButton, LabeledButton, SoundButton }
 import ./current
 import ./glyphs { LanternGlyph, ScarecrowGlyph }
 import ./paint/memory_map
 import ./rules/field { scarecrow_count }
 import ./rules/game { lantern_count }
-import ./sound
 import ./surface
 import ./words
 
@@ -29,14 +28,7 @@ view Switches() {
     <ActionButton does={:pause} class="glass icon" aria-label="Pause">
       <Icon name={icons.pause}/>
     </ActionButton>
-    <ActionButton
-      does={:mute}
-      class="glass icon"
-      aria-label="Sound"
-      aria-pressed={not sound.is_muted}
-    >
-      <Icon name={if sound.is_muted { icons.volume_x } else { icons.volume_2 }}/>
-    </ActionButton>
+    <SoundButton/>
   </div>
 }
 

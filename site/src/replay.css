@@ -27,7 +27,8 @@ dd { margin: 0; font: 700 1.7rem var(--font-heading) }
 .transport { display: grid; gap: 10px; padding: 14px; font-variant-numeric: tabular-nums }
 .transport input { width: 100% }
 .spread { display: flex; align-items: center; justify-content: space-between }
-.moves { color: var(--dim) }
+.moves { margin-left: auto; color: var(--dim) }
+.spread :global(.sound) { margin: -7px 0 -7px 12px }
 .buttons { display: flex; gap: 2px }
 .speeds [aria-pressed=true] { background: #ffb34726; color: var(--flame) }
 

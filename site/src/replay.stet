@@ -2,6 +2,7 @@
 import browser
 import icons { Icon }
 
+import ./commands { SoundButton }
 import ./current
 import ./paint/overhead
 import ./playback
@@ -64,6 +65,7 @@ view Transport() {
     <div class="spread">
       <span role="timer">{words.clock(seconds)}</span>
       <span class="moves">"Move {recording.moves_by(seconds).size} of {recording.moves.size}"</span>
+      <SoundButton/>
     </div>
     <input
       type="range"

@@ -1,4 +1,4 @@
-import test_tabs
+import test_tabs { BrowserTab, css, open_tab }
 
 import ./rules/geometry { Point }
 import ./visits { enter_maze }
@@ -20,4 +20,43 @@ test "turning the sound off lasts through a reload" with test_tabs {
   expect tab.attribute("Sound", "aria-pressed") == "false"
   tab.click("Sound")
   expect tab.attribute("Sound", "aria-pressed") == "true"
+}
+
+// Each has a control that can take the focus.
+table Screen | selector: Str | control: Str {
+  title      | ".title"      | "Enter the maze"
+  paused     | "dialog"      | "Keep walking"
+  replay     | ".replay"     | "Time in the replay"
+}
+
+fn open_screen(screen: Screen) -> BrowserTab {
+  if screen == :title { return open_tab("/") }
+  tab = enter_maze()
+  tab.press("escape")
+  if screen == :replay { tab.click("Give up and see the replay") }
+  tab
+}
+
+test "on every screen, M and the Sound button each switch the sound once" with test_tabs {
+  set_time_limit(120s)
+  screen = Screen.all[each(0..Screen.all.size)]
+  (tab, button) = (open_screen(screen), css("{screen.selector} [aria-label=Sound]"))
+  expect tab.attribute(button, "aria-pressed") == "true"
+  for way in 0..5 {
+    match way {
+      0 => {
+        tab.key_down("m")
+        tab.key_repeat("m")
+        tab.key_up("m")
+      }
+      1 => tab.press_in(screen.control, "m")
+      2 => tab.click(button)
+      3 => tab.tap(button)
+      else => tab.press_in(button, "space")
+    }
+
+    is_on = way % 2 == 1
+    expect tab.attribute(button, "aria-pressed") == "{is_on}"
+    expect tab.stored(:local, "muted") == "{not is_on}"
+  }
 }

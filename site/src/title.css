@@ -14,6 +14,8 @@ h1 { margin: 0; font: 700 clamp(2.4rem, 11vmin, 5.4rem)/.95 var(--font-heading);
 h1 small { display: block; color: var(--cream); font: italic 400 .4em/1.3 var(--font-heading) }
 h1 span { display: block; color: var(--flame) }
 
+.title :global(.sound) { position: absolute; top: 10px; right: 10px; width: 42px; height: 42px }
+
 .invitation { display: grid; gap: 14px; max-width: 26rem }
 p { margin: 0 }
 .lead { font: italic 1.35rem/1.25 var(--font-heading) }

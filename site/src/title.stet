@@ -1,4 +1,5 @@
 // The first screen.
+import ./commands { SoundButton }
 import ./help { HowToMove }
 import ./records
 import ./session { Acreage }
@@ -19,6 +20,7 @@ pub view Title() {
       <button class="primary enter" autofocus on.click={session.start()}>"Enter the maze"</button>
       <HowToMove/>
     </div>
+    <SoundButton/>
   </section>
 }
 
