@@ -7,6 +7,10 @@ import ./sketches { cell, small_maze }
 // This opens the dead end that she starts by facing, and closes a gap that's round the corner.
 const through_dead_end = Shift { opened: cell(1, 1).edge(:north), closed: cell(0, 1).edge(:north) }
 
+pub fn staged(take layout: Maze, player: Pose, take scarecrows: List<Pose>) -> Field {
+  Field { maze: layout, player, scarecrows }
+}
+
 fn Field.walk(edit self, tenths: Int) {
   for _ in 0..tenths.abs() {
     @step(if tenths < 0 { -0.1 } else { 0.1 })

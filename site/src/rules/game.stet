@@ -7,6 +7,7 @@ import ./field {
 }
 import ./geometry { Point, center }
 import ./grid { Cell, Edge, Width }
+import ./haunt { Haunt }
 import ./maze { Shift, is_one_swap }
 import ./memory { Memory }
 import ./plan { can_walk }
@@ -35,12 +36,19 @@ const gate_reach = 0.45
 pub data Steering { walk: F64 = 0.0, turn: F64 = 0.0 }
 pub Steering is vector
 
-// What happened in one frame. `surprises` are the edges that she's just found to have changed.
-pub data News { shift: Shift? = none, found_lantern: Bool = false, surprises: List<Edge> = [] }
+// What happened in one frame. `surprises` are the edges that she's just found to have changed, and
+// `footsteps` are the cells that Husks have stepped into.
+pub data News {
+  shift: Shift? = none,
+  found_lantern: Bool = false,
+  surprises: List<Edge> = [],
+  footsteps: List<Cell> = [],
+}
 
 pub type Game {
   pub readonly field: Field,
   pub readonly lost_lanterns: List<Cell>,
+  pub readonly haunt: Haunt = Haunt.empty(),
   pub readonly is_won: Bool = false,
   pub readonly memory: Memory = Memory {},
   pub readonly seconds: F64 = 0.0,
@@ -75,13 +83,14 @@ pub proof fn no_lantern_is_shut_in(game: Game) {
   }
 }
 
-pub fn Game.new(width: Width, seed: Int) -> Game {
+pub fn Game.new(width: Width, seed: Int, is_haunted: Bool = false) -> Game {
   claim result.lost_lanterns.size == lantern_count
 
   var rng = random.new(seed)
   planted = planting.plant(width, edit rng)
   lost_lanterns = planting.lantern_cells(width, edit rng)
-  var game = Game { field: Field(planted), lost_lanterns, rng }
+  haunt = if is_haunted { Haunt.in_corners(width) } else { Haunt.empty() }
+  var game = Game { field: Field(planted), lost_lanterns, haunt, rng }
   _ = game.look_about()
   game
 }
@@ -94,6 +103,9 @@ spec fn Game.is_near_the_middle(self) -> Bool {
 }
 
 pub fn Game.lanterns_found(self) -> Int { lantern_count - @lost_lanterns.size }
+pub fn Game.is_haunted(self) -> Bool { not @haunt.husks.is_empty() }
+pub fn Game.is_caught(self) -> Bool { @haunt.catcher is not none }
+pub fn Game.is_over(self) -> Bool { @is_won or @is_caught() }
 
 pub fn Game.post_scarecrow(edit self) -> Bool {
   claim result == (old @field.carried() > 0)
@@ -142,15 +154,23 @@ pub fn Game.advance(edit self, steering: Steering, elapsed: F64) -> News {
 
   // With every lantern the gate does let her out, and then the game stands still.
   claim if elapsed > 0.0 and @lost_lanterns.is_empty() and @is_at_gate() { @is_won }
-  claim if old @is_won { identical(self, old self) }
+  claim if old @is_over() { identical(self, old self) }
 
-  if @is_won or elapsed <= 0.0 or elapsed.is_nan() { return News {} }
+  if @is_over() or elapsed <= 0.0 or elapsed.is_nan() { return News {} }
   time = min(elapsed, longest_frame)
   @seconds += time
   @move(steering, time)
   found_lantern = @gather()
   surprises = @look_about()
-  News { shift: @stir(), found_lantern, surprises }
+  footsteps = if @is_won {
+    List<Cell>()
+  } else {
+    @haunt.advance(@field, @lanterns_found(), @seconds)
+  }
+
+  // After a catch the corn keeps still, or it might close the gap that she was caught through.
+  shift = if @is_caught() { none } else { @stir() }
+  News { shift, found_lantern, surprises, footsteps }
 }
 
 fn Game.move(edit self, steering: Steering, time: F64) {

@@ -41,6 +41,16 @@ fn small_game(lost_lanterns: [Cell]) -> Game {
   Game { field: Field(small_maze()), lost_lanterns, rng: random.new(1) }
 }
 
+// A game that's already under way. Its corn first moves at `next_shift_at`.
+pub fn staged(
+  take world: Field,
+  take haunt: Haunt,
+  lost_lanterns: [Cell],
+  next_shift_at: F64 = 1e9,
+) -> Game {
+  Game { field: world, haunt, lost_lanterns, next_shift_at, rng: random.new(1) }
+}
+
 // Goes an exact distance, which steering can't, and then plays one frame.
 fn Game.walk(edit self, hundredths: Int) -> News {
   for _ in 0..hundredths { @field.step(0.01) }

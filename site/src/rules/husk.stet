@@ -1,0 +1,32 @@
+// One Husk: when it wakes, and when it's ready to hunt.
+import ./grid { Cell }
+
+// These are in seconds.
+const time_to_wake = 2.0
+const time_to_get_ready = 0.7
+
+// The game's clock is a sum of floats, so seven frames of 0.1 seconds can fall just short of 0.7.
+const rounding = 1e-6
+
+// One that's `stirring` still sleeps, but its lantern has been found. One that's awake is `held`
+// while its cell is watched. `since` is on the game's clock.
+pub type Mood = asleep | stirring(since: F64) | held | loose(since: F64)
+
+// It stands in the middle of its cell.
+pub data Husk { cell: Cell, mood: Mood = :asleep }
+
+pub fn Husk.is_awake(self) -> Bool { @mood is :held | :loose(_) }
+
+pub fn Husk.is_ready(self, now: F64) -> Bool {
+  @mood is :loose(since) and now - since >= time_to_get_ready - rounding
+}
+
+// Its mood in a new frame. A wait starts at the first frame that's unwatched, so it's never short.
+pub fn Husk.next_mood(self, is_called: Bool, is_watched: Bool, now: F64) -> Mood {
+  match @mood {
+    :asleep => if is_called { :stirring(now) } else { :asleep }
+    :stirring(since) if now - since < time_to_wake - rounding => @mood
+    :loose(_) if not is_watched => @mood
+    else => if is_watched { :held } else { :loose(now) }
+  }
+}
