@@ -2,6 +2,7 @@
 import ./field { Pose }
 import ./game { Game }
 import ./grid { Cell }
+import ./haunt { Haunt }
 import ./maze { Shift, is_one_swap }
 import ./plan { Plan }
 
@@ -14,6 +15,7 @@ pub data Frame {
   player: Pose,
   scarecrows: List<Pose>,
   lost_lanterns: List<Cell>,
+  haunt: Haunt,
   moves_made: Size,
 }
 
@@ -23,6 +25,7 @@ pub spec fn Frame.shows(self, state: Game) -> Bool {
     and identical(@player, state.field.player)
     and identical(@scarecrows, state.field.scarecrows)
     and @lost_lanterns == state.lost_lanterns
+    and identical(@haunt, state.haunt)
 }
 
 pub data Move { seconds: F64, shift: Shift }
@@ -58,12 +61,13 @@ fn frame_of(state: Game, take layout: Frozen<Plan>, moves_made: Size) -> Frame {
     player: state.field.player,
     scarecrows: state.field.scarecrows,
     lost_lanterns: state.lost_lanterns,
+    haunt: state.haunt,
     moves_made,
   }
 }
 
-// Call this after each `Game.advance`. A shift always gets a frame of its own, so the replay shows
-// just where everyone was looking when it happened.
+// Call this after each `Game.advance`. A shift or a Husk's step always gets a frame of its own, so
+// the replay shows just where everyone was looking when it happened.
 pub fn Film.record(edit self, state: Game, shift: Shift?) {
   proved require @length() <= state.seconds
   proved require match shift {
@@ -74,7 +78,9 @@ pub fn Film.record(edit self, state: Game, shift: Shift?) {
   if shift is some(made) {
     @moves.push(Move { seconds: state.seconds, shift: made })
     @frames.push(frame_of(state, Frozen.of(state.field.maze.plan), @moves.size))
-  } else if state.is_won or state.seconds - @length() >= seconds_between_frames {
+  } else if state.is_over()
+      or state.haunt.cells() != @last_frame().haunt.cells()
+      or state.seconds - @length() >= seconds_between_frames {
     @add_frame(state)
   }
 }

@@ -51,3 +51,25 @@ test "a post in the very instant of a move is at the film's end, and the move st
   expect recording.frames[recording.index_at(recording.length())].scarecrows.size == 1
   expect recording.moves_by(recording.length()).size == 1
 }
+
+test "each step of a Husk has a frame of its own, and the film ends on the catch" {
+  var played = Outing(5, each(1, 2), is_haunted: true), steps = 0
+  while not played.game.is_over() and played.game.seconds < 60.0 {
+    // After the first lantern, she stands still.
+    steering = if played.game.lanterns_found() == 0 {
+      autopilot.steer(played.game)
+    } else {
+      game.Steering {}
+    }
+
+    has_stepped = not played.advance(steering, 1.0 / 60.0).footsteps.is_empty()
+    if has_stepped { steps += 1 }
+    if has_stepped or played.game.is_caught() {
+      (frame, state) = (played.film.last_frame(), played.game)
+      expect (frame.seconds, frame.player, frame.haunt)
+        == (state.seconds, state.field.player, state.haunt)
+    }
+  }
+
+  expect played.game.is_caught() and steps > 1
+}

@@ -24,6 +24,8 @@ pub fn Haunt.in_corners(width: Width) -> Haunt {
   }
 }
 
+pub fn Haunt.cells(self) -> List<Cell> { @husks.map(it => it.cell) }
+
 // Plays their part of a frame, and returns the cells that they've stepped into.
 pub fn Haunt.advance(edit self, world: Field, lanterns_found: Int, now: F64) -> List<Cell> {
   var footsteps = List<Cell>()

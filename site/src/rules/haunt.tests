@@ -51,7 +51,7 @@ pub fn play_until(edit state: Game, seconds: F64, walk: F64 = 0.0) {
   }
 }
 
-fn places(state: Game) -> List<Cell> { state.haunt.husks.map(it => it.cell) }
+fn places(state: Game) -> List<Cell> { state.haunt.cells() }
 fn awake(state: Game) -> List<Bool> { state.haunt.husks.map(it => it.is_awake()) }
 
 test "they sleep in their corners, and the northeast one wakes two seconds after a lantern" {

@@ -5,8 +5,9 @@ import ./game { Game, News, Steering }
 import ./grid { Width }
 
 pub type Outing { pub readonly game: Game, pub readonly film: Film }
-  // The film misses no change of the maze, and is never 0.04 seconds behind the game.
+  // The film misses no change of the maze or step of a Husk, and is never 0.04 seconds behind.
   claim identical(@film.last_frame().plan.value, @game.field.maze.plan)
+  claim @film.last_frame().haunt.cells() == @game.haunt.cells()
   claim @film.length() <= @game.seconds and not (@game.seconds - @film.length() >= 0.04)
   claim every method { is_faithful(old @film, @film, @game) }
   // No method can get round the game's rules by swapping in another game.
@@ -22,11 +23,11 @@ spec fn is_faithful(before: Film, after: Film, state: Game) -> Bool {
       and identical(after.frames, before.frames + [after.last_frame()]))
 }
 
-pub fn Outing.new(width: Width, seed: Int) -> Outing {
-  claim identical(result.game, Game(width, seed))
+pub fn Outing.new(width: Width, seed: Int, is_haunted: Bool = false) -> Outing {
+  claim identical(result.game, Game(width, seed, is_haunted: is_haunted))
   claim result.film.frames.size == 1 and result.film.last_frame().shows(result.game)
 
-  state = Game(width, seed)
+  state = Game(width, seed, is_haunted: is_haunted)
   Outing { film: Film(state), game: state }
 }
 
@@ -39,7 +40,7 @@ fn after_frame(state: Game, steering: Steering, elapsed: F64) -> Game {
 
 pub fn Outing.advance(edit self, steering: Steering, elapsed: F64) -> News {
   claim identical(@game, after_frame(old @game, steering, elapsed))
-  claim if @game.is_won { @film.last_frame().shows(@game) }
+  claim if @game.is_over() { @film.last_frame().shows(@game) }
 
   news = @game.advance(steering, elapsed)
   @film.record(@game, news.shift)
