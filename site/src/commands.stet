@@ -61,7 +61,12 @@ pub view LabeledButton(does: Action, children: view(), disabled: Bool = false) {
 }
 
 pub view SoundButton() {
-  <ActionButton does={:mute} class="glass icon sound" aria-label="Sound" aria-pressed={not sound.is_muted}>
+  <ActionButton
+    does={:mute}
+    class="glass icon sound"
+    aria-label="Sound"
+    aria-pressed={not sound.is_muted}
+  >
     <Icon name={if sound.is_muted { icons.volume_x } else { icons.volume_2 }}/>
   </ActionButton>
 }

@@ -9,7 +9,10 @@ const unplayed = Outing(7, 0)
 
 pub var outing = unplayed
 
-pub fn start(width: Width, seed: Int) { @outing = Outing(width, seed) }
+pub fn start(width: Width, seed: Int, is_haunted: Bool) {
+  @outing = Outing(width, seed, is_haunted: is_haunted)
+}
+
 pub fn advance(steering: Steering, seconds: F64) -> News { @outing.advance(steering, seconds) }
 pub fn turn_around() { @outing.turn_around() }
 pub fn post_scarecrow() -> Bool { @outing.post_scarecrow() }

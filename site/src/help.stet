@@ -14,16 +14,13 @@ pub view HowToMove() {
 fn press_key(event: KeyEvent) {
   commands.press(event)
 
-  // The Escape that opened the dialog may still be held, and the browser would close it on a repeat.
+  // The Escape that opened the dialog may still be held, and the browser would close it on a
+  // repeat.
   if event.key == "Escape" and event.repeat { event.prevent_default() }
 }
 
 pub view PauseDialog() {
-  <dialog.Dialog
-    aria-label="Paused"
-    on.close={session.resume()}
-    on.keydown={press_key(event)}
-  >
+  <dialog.Dialog aria-label="Paused" on.close={session.resume()} on.keydown={press_key(event)}>
     <h2>"The corn is waiting"</h2>
     <ul>
       <li><b>"At a dead end, turn your back."</b> " It may be open when you look again."</li>

@@ -1,20 +1,40 @@
 // Plays a game on the page by its keys, and keeps a model of that game in step.
 import test_tabs { BrowserTab, css, open_blank_tab, wait }
 
+import ./rules/autopilot
 import ./rules/game { Game, News, Steering }
+import ./rules/warden { Choice }
+import ./session { Acreage }
 
 // At eight frames a second, each frame is cut to `longest_frame`, so a model can keep exact step.
-pub fn enter_patch(maze: Int, best_times: Str? = none, has_touch: Bool = false) -> BrowserTab {
+fn open_title(maze: Int, size: Str, best_times: Str?, has_touch: Bool) -> BrowserTab {
   tab = open_blank_tab()
   if has_touch { tab.add_touch_screen() }
   tab.resize(360, 400)
   tab.set_frame_rate(8)
   tab.store(:local, "best-times", best_times)
   tab.visit("/?maze={maze}")
-  tab.click(css(".sizes button", showing: "Patch"))
+  tab.click(css(".sizes button", showing: size))
   wait(250ms)
+  tab
+}
+
+pub fn enter_patch(maze: Int, best_times: Str? = none, has_touch: Bool = false) -> BrowserTab {
+  tab = open_title(maze, "Patch", best_times, has_touch)
   tab.click("Enter the maze")
   tab
+}
+
+pub fn enter_haunted(
+  maze: Int,
+  size: Acreage = :patch,
+  best_times: Str? = none,
+  has_touch: Bool = false,
+) -> Pilot {
+  tab = open_title(maze, size.label, best_times, has_touch)
+  tab.click("Haunted")
+  tab.click("Enter the maze")
+  Pilot { tab, model: Game(size.width, maze, is_haunted: true) }
 }
 
 pub data Pilot { tab: BrowserTab, model: Game, held: List<Text> = [] }
@@ -23,6 +43,18 @@ pub fn Pilot.play_frame(edit self, steering: Steering) -> News {
   @hold_keys(steering)
   wait(125ms)
   @model.advance(steering, game.longest_frame)
+}
+
+pub fn Pilot.play_choice(edit self, choice: Choice) -> News {
+  if choice.posts { @tab.press("space") }
+  if choice.turns_around { @tab.press("t") }
+  @hold_keys(choice.steering)
+  wait(125ms)
+  warden.play_frame(edit @model, choice)
+}
+
+pub fn Pilot.find_a_lantern(edit self) {
+  while not @play_frame(autopilot.steer(@model)).found_lantern { expect not @model.is_over() }
 }
 
 pub fn Pilot.hold_keys(edit self, steering: Steering) {

@@ -2,7 +2,7 @@
 import json { Json }
 import storage
 
-// The times are in whole seconds, and are listed by the name of the size.
+// The times are in whole seconds, and are listed by `session.record_name`.
 data BestTimes { seconds: Map<Text, Int> = Map() }
 BestTimes is Json
 

@@ -45,7 +45,13 @@ view Outcome() {
     if session.is_record { <span class="badge primary">"Your best time yet"</span> }
     // The heading takes the focus, so that a key that's still being pressed can't leave the replay.
     <h1 tabindex="-1" autofocus>
-      if state.is_won { "You’re out!" } else { "The corn keeps you" }
+      if state.is_won {
+        "You’re out!"
+      } else if state.is_caught() {
+        "A Husk caught you"
+      } else {
+        "The corn keeps you"
+      }
     </h1>
     <p>"Here’s what happened behind your back."</p>
   </header>

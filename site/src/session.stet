@@ -20,6 +20,7 @@ pub type Phase = title | walking | paused | replay
 
 pub var phase = Phase.title
 pub var acreage = Acreage.field
+pub var is_haunted = false
 pub var is_record = false
 var narrator = Narrator {}
 
@@ -34,14 +35,21 @@ tested claim if @phase == :replay {
     and end.player == state.field.player
     and end.scarecrows == state.field.scarecrows
     and end.lost_lanterns == state.lost_lanterns
+    and end.haunt == state.haunt
 }
 
 fn new_seed() -> Int { Random.below(1_000_000) }
 
 pub fn choose(size: Acreage) { @acreage = size }
+pub fn set_haunted(is_on: Bool) { @is_haunted = is_on }
+
+// The name that a size's best time is kept under. Haunted games have times of their own.
+pub fn record_name(size: Acreage) -> Text {
+  if @is_haunted { "haunted-{size.name}" } else { size.name }
+}
 
 pub fn start() {
-  current.start(@acreage.width, @seed)
+  current.start(@acreage.width, @seed, @is_haunted)
   @is_record = false
   @narrator = Narrator {}
   sound.wake()
@@ -93,6 +101,7 @@ pub fn advance(seconds: F64) {
   news = current.advance(controls.steering(), seconds)
   announce(news)
   if current.outing.game.is_won { win() }
+  if current.outing.game.is_caught() { switch_to(:replay) }
 }
 
 fn announce(news: News) {
@@ -107,7 +116,7 @@ fn announce(news: News) {
 
 fn win() {
   sound.chime(game.lantern_count + 1)
-  @is_record = records.submit(@acreage.name, current.outing.game.seconds)
+  @is_record = records.submit(record_name(@acreage), current.outing.game.seconds)
   switch_to(:replay)
 }
 

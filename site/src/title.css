@@ -26,7 +26,10 @@ p { margin: 0 }
 .sizes button { flex-direction: column; justify-content: start; gap: 2px; height: auto; padding: 10px 4px }
 .sizes [aria-pressed=true] { border-color: var(--flame); box-shadow: inset 0 0 0 1px var(--flame); color: var(--flame) }
 .sizes small { color: var(--dim) }
-.enter { height: 52px; font-size: 1.15rem; font-weight: 700 }
+.entrance { display: grid; grid-template-columns: auto 1fr; gap: 8px }
+.haunted { display: flex; align-items: center; gap: 8px; margin: 0; padding: 0 12px; font-weight: 600; cursor: pointer }
+.haunted input { margin: 0 }
+.enter { padding-inline: 8px; height: 52px; font-size: 1.15rem; font-weight: 700 }
 
 @media (max-width: 640px) {
   .title {

@@ -9,7 +9,13 @@ pub view Title() {
   <section class="title">
     <h1><small>"The "</small>"Restless " <span>"Corn Maze"</span></h1>
     <div class="invitation">
-      <p class="lead">"The hedges move whenever nobody is looking."</p>
+      <p class="lead">
+        if session.is_haunted {
+          "Three Husks hunt whenever nobody is looking."
+        } else {
+          "The hedges move whenever nobody is looking."
+        }
+      </p>
       <p>
         "Find "
         <b class="flame">"three lost lanterns"</b>
@@ -17,7 +23,10 @@ pub view Title() {
         <b class="frost">"two scarecrows"</b> ", whose gaze freezes everything they face."
       </p>
       <SizePicker/>
-      <button class="primary enter" autofocus on.click={session.start()}>"Enter the maze"</button>
+      <div class="entrance">
+        <HauntedSwitch/>
+        <button class="primary enter" autofocus on.click={session.start()}>"Enter the maze"</button>
+      </div>
       <HowToMove/>
     </div>
     <SoundButton/>
@@ -30,8 +39,22 @@ view SizePicker() {
       <button class="glass" aria-pressed={size == session.acreage} on.click={session.choose(size)}>
         <b>{size.label}</b>
         <small>"{size.width} × {size.width}"</small>
-        if records.best(size.name) is some(seconds) { <small>"Best {words.clock(seconds)}"</small> }
+        if records.best(session.record_name(size)) is some(seconds) {
+          <small>"Best {words.clock(seconds)}"</small>
+        }
       </button>
     }
   </div>
+}
+
+view HauntedSwitch() {
+  <label class="haunted glass">
+    <input
+      type="checkbox"
+      role="switch"
+      checked={session.is_haunted}
+      on.change={session.set_haunted(checked)}
+    />
+    "Haunted"
+  </label>
 }

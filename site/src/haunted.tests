@@ -1,0 +1,70 @@
+import test_tabs { css, open_tab, role, wait }
+
+import ./pilot { Pilot, enter_haunted }
+import ./rules/game { News, Steering }
+import ./rules/sketches { cell }
+import ./rules/warden { Warden }
+
+with test_tabs
+
+// In this maze she finds a lantern after 2.3 seconds, and stops at the west end of the middle row,
+// facing west. A Husk comes round a corner behind her, by the ticket's cells B, C and D.
+const cell_d = cell(1, 2)
+
+fn wait_by_a_lantern() -> Pilot {
+  var player = enter_haunted(21)
+  player.find_a_lantern()
+  player
+}
+
+fn stand_until(edit player: Pilot, seconds: F64) {
+  while player.model.seconds < seconds - 0.05 {
+    expect not player.model.is_over()
+    _ = player.play_frame(Steering {})
+  }
+}
+
+test "Haunted is off at first, and has best times of its own" {
+  tab = open_tab("/")
+  tab.store(:local, "best-times", `{"seconds": {"field": 45, "haunted-farm": 200}}`)
+  expect not tab.is_checked(role(:switch, "Haunted"))
+  expect tab.texts(css(".sizes button")) == ["Patch 5 × 5", "Field 7 × 7 Best 0:45", "Farm 11 × 11"]
+  tab.click("Haunted")
+  expect tab.texts(css(".sizes button")) == ["Patch 5 × 5", "Field 7 × 7", "Farm 11 × 11 Best 3:20"]
+}
+
+test "a Husk catches her on time despite a pause, saves no time, and is back in the same maze" {
+  set_time_limit(5m)
+  var player = wait_by_a_lantern()
+  tab = player.tab
+  for pause in [1m, 0s] {
+    stand_until(edit player, 7.3)
+    tab.press("escape")
+    wait(pause)
+    tab.click("Keep walking")
+    stand_until(edit player, 8.4)
+    expect player.model.haunt.cells()[0] == cell_d and not tab.is_visible("A Husk caught you")
+    stand_until(edit player, 8.5)
+    expect tab.texts(css("h1")) == ["A Husk caught you"]
+    expect tab.texts(css("dd"))[..2] == ["0:08", "1 of 3"]
+    expect tab.stored(:local, "best-times") is none
+
+    tab.click("Same maze again")
+    player.model = game.Game(5, 21, is_haunted: true)
+    player.find_a_lantern()
+  }
+}
+
+test "a haunted win is kept apart from a best time that was saved before there were Husks" {
+  set_time_limit(10m)
+  var player = enter_haunted(325, size: :field, best_times: `{"seconds": {"field": 45}}`)
+  var mind = Warden {}, news = News {}
+  while not player.model.is_over() { news = player.play_choice(mind.choose(player.model, news)) }
+  tab = player.tab
+  expect tab.is_visible("You’re out!") and tab.texts(css("dd"))[0] == "1:10"
+
+  tab.reload()
+  expect tab.texts(css(".sizes [aria-pressed=true]")) == ["Field 7 × 7 Best 0:45"]
+  tab.click("Haunted")
+  expect tab.texts(css(".sizes [aria-pressed=true]")) == ["Field 7 × 7 Best 1:10"]
+}
