@@ -18,10 +18,12 @@ fn animate(canvas: HTMLCanvasElement) {
   loop {
     size = surface.fit(pen, max_pixels: budget.pixels)
     if session.phase == :title {
-      scene.draw(pen, size, shapes, avenue, poster.lanterns, last_frame / 1000.0)
+      scene.draw(pen, size, shapes, avenue, [], poster.lanterns, last_frame / 1000.0)
     } else if session.phase != :replay {
       state = current.outing.game
-      scene.draw(pen, size, shapes, state.field, state.lost_lanterns, state.seconds)
+      scene.draw(
+        pen, size, shapes, state.field, state.haunt.husks, state.lost_lanterns, state.seconds,
+      )
     }
 
     now = await Window.next_frame()

@@ -1,28 +1,10 @@
 import test_tabs { css, open_tab, role, wait }
 
-import ./pilot { Pilot, enter_haunted }
-import ./rules/game { News, Steering }
-import ./rules/sketches { cell }
+import ./pilot { cell_d, enter_haunted, wait_by_a_lantern }
+import ./rules/game { Game, News }
 import ./rules/warden { Warden }
 
 with test_tabs
-
-// In this maze she finds a lantern after 2.3 seconds, and stops at the west end of the middle row,
-// facing west. A Husk comes round a corner behind her, by the ticket's cells B, C and D.
-const cell_d = cell(1, 2)
-
-fn wait_by_a_lantern() -> Pilot {
-  var player = enter_haunted(21)
-  player.find_a_lantern()
-  player
-}
-
-fn stand_until(edit player: Pilot, seconds: F64) {
-  while player.model.seconds < seconds - 0.05 {
-    expect not player.model.is_over()
-    _ = player.play_frame(Steering {})
-  }
-}
 
 test "Haunted is off at first, and has best times of its own" {
   tab = open_tab("/")
@@ -38,19 +20,19 @@ test "a Husk catches her on time despite a pause, saves no time, and is back in 
   var player = wait_by_a_lantern()
   tab = player.tab
   for pause in [1m, 0s] {
-    stand_until(edit player, 7.3)
+    player.stand_until(7.3)
     tab.press("escape")
     wait(pause)
     tab.click("Keep walking")
-    stand_until(edit player, 8.4)
+    player.stand_until(8.4)
     expect player.model.haunt.cells()[0] == cell_d and not tab.is_visible("A Husk caught you")
-    stand_until(edit player, 8.5)
+    player.stand_until(8.5)
     expect tab.texts(css("h1")) == ["A Husk caught you"]
     expect tab.texts(css("dd"))[..2] == ["0:08", "1 of 3"]
     expect tab.stored(:local, "best-times") is none
 
     tab.click("Same maze again")
-    player.model = game.Game(5, 21, is_haunted: true)
+    player.model = Game(5, 21, is_haunted: true)
     player.find_a_lantern()
   }
 }

@@ -3,6 +3,7 @@ import test_tabs { BrowserTab, css, open_blank_tab, wait }
 
 import ./rules/autopilot
 import ./rules/game { Game, News, Steering }
+import ./rules/sketches { cell }
 import ./rules/warden { Choice }
 import ./session { Acreage }
 
@@ -37,6 +38,17 @@ pub fn enter_haunted(
   Pilot { tab, model: Game(size.width, maze, is_haunted: true) }
 }
 
+pub const cell_c = cell(2, 2)
+pub const cell_d = cell(1, 2)
+
+// She finds a lantern after 2.3 seconds, and stops at the west end of the middle row, facing west.
+// A Husk is three steps behind her at 6.4 seconds, in `cell_c` at 7.1, and in `cell_d` at 7.8.
+pub fn wait_by_a_lantern() -> Pilot {
+  var player = enter_haunted(21)
+  player.find_a_lantern()
+  player
+}
+
 pub data Pilot { tab: BrowserTab, model: Game, held: List<Text> = [] }
 
 pub fn Pilot.play_frame(edit self, steering: Steering) -> News {
@@ -55,6 +67,13 @@ pub fn Pilot.play_choice(edit self, choice: Choice) -> News {
 
 pub fn Pilot.find_a_lantern(edit self) {
   while not @play_frame(autopilot.steer(@model)).found_lantern { expect not @model.is_over() }
+}
+
+pub fn Pilot.stand_until(edit self, seconds: F64) {
+  while @model.seconds < seconds - 0.05 {
+    expect not @model.is_over()
+    _ = @play_frame(Steering {})
+  }
 }
 
 pub fn Pilot.hold_keys(edit self, steering: Steering) {

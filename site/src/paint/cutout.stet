@@ -22,6 +22,31 @@ pub fn draw(
   size: F64 = 1.0,
   breadth: F64 = 1.0,
 ) {
+  stand(
+    stage,
+    place,
+    () => {
+      for layer in layers {
+        stage.pen.fill_style =
+          (if layer.shines { hex(layer.color) } else { stage.shade(hex(layer.color), place) }).css()
+        stage.pen.fill(Path2D(layer.path))
+      }
+    },
+    height: height,
+    size: size,
+    breadth: breadth,
+  )
+}
+
+// Stands up a cutout of whatever `paint` draws, in the same units as a layer's path.
+pub fn stand(
+  stage: Stage,
+  place: Vector,
+  paint: fn(),
+  height: F64 = 0.0,
+  size: F64 = 1.0,
+  breadth: F64 = 1.0,
+) {
   (pen, depth) = (stage.pen, stage.camera.depth(place))
   if depth < gone_depth or not stage.camera.frames(place, 0.4) { return }
 
@@ -30,11 +55,6 @@ pub fn draw(
   pen.save()
   pen.global_alpha = min((depth - gone_depth) / (solid_depth - gone_depth), 1.0)
   pen.set_transform(scale * breadth, 0, 0, scale, foot.x, foot.y)
-  for layer in layers {
-    pen.fill_style =
-      (if layer.shines { hex(layer.color) } else { stage.shade(hex(layer.color), place) }).css()
-    pen.fill(Path2D(layer.path))
-  }
-
+  paint()
   pen.restore()
 }

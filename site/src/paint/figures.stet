@@ -1,7 +1,9 @@
 // Lists all that stands in her view, in the order in which it has to be painted.
 import ../rules/field { Field }
 import ../rules/grid { Cell, Corner, Edge }
+import ../rules/husk { Husk }
 import ../rules/vector { Vector }
+import ../rules/watch { Watch }
 import ./camera { Camera }
 import ./corn { Season, Stalk }
 import ./gate
@@ -13,6 +15,7 @@ pub type Kind =
   | gate
   | stalk(Stalk)
   | scarecrow(heading: F64)
+  | husk(Husk, is_frosted: Bool)
   | lantern
   | pumpkin
   | firefly
@@ -27,7 +30,7 @@ table layer(kind: Kind) -> Int {
   else           => 2
 }
 
-pub fn back_to_front(stage: Stage, world: Field, seen: [Edge]) -> List<Figure> {
+pub fn back_to_front(stage: Stage, world: Field, husks: [Husk], seen: [Edge]) -> List<Figure> {
   (camera, plan) = (stage.camera, world.maze.plan)
   frozen = field.edges_seen_by(plan, world.scarecrows)
   frozen_corners = corners_of(frozen)
@@ -41,7 +44,7 @@ pub fn back_to_front(stage: Stage, world: Field, seen: [Edge]) -> List<Figure> {
     all.append(clump(camera, corner, season_of(frozen_corners.has(corner))))
   }
 
-  for cell in cells_before(seen, camera) { all.append(contents(stage, world, cell)) }
+  for cell in cells_before(seen, camera) { all.append(contents(stage, world, husks, cell)) }
 
   // A line of sight gets one step farther from her cell with each cell that it enters. So a figure
   // can only be hidden by one that's fewer steps away, or by a nearer one in its own cell.
@@ -75,12 +78,19 @@ fn stand(stalks: [Stalk], cell: Cell) -> List<Figure> {
   stalks.map(stalk => Figure { kind: :stalk(stalk), place: stalk.place, cell })
 }
 
-fn contents(stage: Stage, world: Field, cell: Cell) -> List<Figure> {
+fn contents(stage: Stage, world: Field, husks: [Husk], cell: Cell) -> List<Figure> {
   middle = Vector.middle_of(cell)
   var found: List<Figure> = [
     Figure { kind: :firefly, place: scenery.firefly_in(cell, stage.seconds), cell },
   ]
   if scenery.pumpkin_in(cell) is some(place) { found.push(Figure { kind: :pumpkin, place, cell }) }
+
+  // A Husk comes first, so that it doesn't hide a lantern in the same place.
+  for standing in husks.filter(it => it.cell == cell) {
+    is_frosted = Watch(world.maze.plan, world.scarecrows).covers(cell)
+    found.push(Figure { kind: :husk(standing, is_frosted), place: middle, cell })
+  }
+
   if stage.lamps.has(middle) { found.push(Figure { kind: :lantern, place: middle, cell }) }
   for pose in world.scarecrows.filter(it => it.at.cell() == cell) {
     found.push(Figure { kind: :scarecrow(pose.heading), place: Vector.of_point(pose.at), cell })

@@ -3,6 +3,7 @@
 import ../rules/field { Field }
 import ../rules/game { lantern_count }
 import ../rules/grid { Cell, Edge }
+import ../rules/husk { Husk }
 import ../rules/sight { look }
 import ../rules/vector { Vector }
 import ./brush { Pen }
@@ -11,6 +12,7 @@ import ./corn
 import ./figures { Figure }
 import ./gate
 import ./ground
+import ./husk_figure
 import ./lantern
 import ./scarecrow
 import ./sky
@@ -23,6 +25,7 @@ pub fn draw(
   size: Vector,
   shapes: [StalkShape],
   world: Field,
+  husks: [Husk],
   lost_lanterns: [Cell],
   seconds: F64,
 ) {
@@ -43,7 +46,7 @@ pub fn draw(
 
   seen = look(world.maze.plan, world.player.gaze()).edges.keys()
   draw_ground(stage, world, seen)
-  for figure in figures.back_to_front(stage, world, seen) {
+  for figure in figures.back_to_front(stage, world, husks, seen) {
     draw_figure(stage, shapes, figure, found)
   }
 }
@@ -64,6 +67,7 @@ fn draw_figure(stage: Stage, shapes: [StalkShape], figure: Figure, lanterns_foun
     :gate => gate.draw(stage, figure.place, lanterns_found)
     :stalk(stalk) => corn.draw_stalk(stage, shapes, stalk)
     :scarecrow(heading) => scarecrow.draw(stage, figure.place, heading)
+    :husk(standing, is_frosted) => husk_figure.draw(stage, figure.place, standing, is_frosted)
     :lantern => lantern.draw_lost(stage, figure.place)
     :pumpkin => scenery.draw_pumpkin(stage, figure.cell, figure.place)
     :firefly => scenery.draw_firefly(stage, figure.cell, figure.place)

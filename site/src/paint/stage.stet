@@ -7,6 +7,7 @@ import ./color { Color, hex }
 pub const mist = hex(0x413a68)
 pub const flame = hex(0xffb347)
 pub const frost = hex(0x9fe3ff)
+pub const ember = hex(0xff3b24)
 
 const moonlight = Color { red: 0.34, green: 0.46, blue: 0.66 }
 const lamplight = Color { red: 1.0, green: 0.66, blue: 0.24 }

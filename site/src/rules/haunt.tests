@@ -196,3 +196,12 @@ test "the Husks make no difference to the hedges or the lanterns" {
     _ = (haunted.advance(steering, 0.1), plain.advance(steering, 0.1))
   }
 }
+
+test "one that wakes before her eyes doesn't reach for her until she looks away" {
+  world = field.staged(corridor(), standing(cell(3, 0), east), [])
+  var state = game.staged(world, Haunt.in_corners(7), [cell(3, 0), cell(0, 3), cell(6, 3)])
+  play_until(edit state, 5.0)
+  expect awake(state) == [true, false, false] and not state.haunt.husks.any(it => it.is_reaching)
+  _ = look_away(edit state)
+  expect state.haunt.husks.map(it => it.is_reaching) == [true, false, false]
+}

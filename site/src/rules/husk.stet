@@ -12,8 +12,9 @@ const rounding = 1e-6
 // while its cell is watched. `since` is on the game's clock.
 pub type Mood = asleep | stirring(since: F64) | held | loose(since: F64)
 
-// It stands in the middle of its cell.
-pub data Husk { cell: Cell, mood: Mood = :asleep }
+// It stands in the middle of its cell. She never sees it move, so one that wakes before her eyes
+// doesn't start reaching for her until she looks away.
+pub data Husk { cell: Cell, mood: Mood = :asleep, is_reaching: Bool = false }
 
 pub fn Husk.is_awake(self) -> Bool { @mood is :held | :loose(_) }
 
