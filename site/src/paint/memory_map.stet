@@ -2,10 +2,13 @@
 import ../rules/field
 import ../rules/game { Game }
 import ../rules/grid
+import ../rules/husk { time_to_forget }
 import ../rules/vector { Vector }
+import ../rules/watch { Watch }
 import ./brush { Pen, disc }
 import ./chart
 import ./color { hex }
+import ./husk_token
 import ./stage { flame, frost }
 
 const seconds_to_fade = 25.0
@@ -37,6 +40,18 @@ pub fn draw(pen: Pen, size: Vector, state: Game) {
 
   chart.draw_gate(pen, plan, state.lost_lanterns.is_empty())
   for cell in state.lost_lanterns { chart.draw_lantern(pen, cell) }
+  if state.is_haunted() { draw_husks(pen, state) }
   for pose in world.scarecrows { chart.draw_scarecrow(pen, pose) }
   chart.draw_player(pen, world.player, 0.32)
+}
+
+fn draw_husks(pen: Pen, state: Game) {
+  watch = Watch.by_everyone(state.field)
+  for standing in state.haunt.husks {
+    if watch.covers(standing.cell) {
+      husk_token.draw(pen, standing.cell, husk_token.look_of(standing, watch))
+    } else if standing.last_watched is some(last) {
+      husk_token.draw_trace(pen, last.cell, 1.0 - 0.5 * (state.seconds - last.seconds) / time_to_forget)
+    }
+  }
 }

@@ -34,11 +34,7 @@ pub fn Haunt.advance(edit self, world: Field, lanterns_found: Int, now: F64) -> 
   watch = Watch.by_everyone(world)
   for at in 0..@husks.size {
     if @catcher is not none { break }
-    @husks[at].mood = @husks[at].next_mood(at < lanterns_found, watch.covers(@husks[at].cell), now)
-    if @husks[at].is_awake() and not @husks[at].is_reaching {
-      @husks[at].is_reaching = not Watch(world.maze.plan, [world.player]).covers(@husks[at].cell)
-    }
-
+    @husks[at].take_stock(world, watch, at < lanterns_found, now)
     if @hunt(at, world, watch, now) is some(cell) { footsteps.push(cell) }
   }
 

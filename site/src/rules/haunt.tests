@@ -205,3 +205,35 @@ test "one that wakes before her eyes doesn't reach for her until she looks away"
   _ = look_away(edit state)
   expect state.haunt.husks.map(it => it.is_reaching) == [true, false, false]
 }
+
+fn marks(state: Game) -> List<Cell?> { state.haunt.husks.map(it => it.last_watched?.cell) }
+
+test "it's marked where it was last watched, until that cell is watched without it" {
+  var state = chase()
+  play_until(edit state, 1.6)
+  expect marks(state) == [none]
+  state.turn_around()
+  play_until(edit state, 3.0)
+  left_at = look_away(edit state)
+  play_until(edit state, left_at + 0.7)
+  expect places(state) == [in_corridor('D')] and marks(state) == [in_corridor('C')]
+
+  // This scarecrow sees C, but not D.
+  world = field.staged(corridor(), state.field.player, [standing(in_corridor('C'), west)])
+  var later = state.haunt
+  _ = later.advance(world, 3, state.seconds)
+  _ = later.advance(state.field, 3, state.seconds)
+  expect later.husks[0].last_watched is none
+}
+
+test "a mark lasts for 25 seconds, and only a Husk that's been watched has one" {
+  world = field.staged(corridor(), standing(cell(2, 6), west), [])
+  var state = game.staged(world, Haunt.in_corners(7), [cell(3, 0), cell(0, 3), cell(6, 3)])
+  state.turn_around()
+  play_until(edit state, 1.0)
+  seen_at = state.haunt.husks[2].last_watched?.seconds else panic("she began by facing it")
+  play_until(edit state, seen_at + 24.99)
+  expect marks(state) == [none, none, cell(0, 6)]
+  play_until(edit state, seen_at + 25.01)
+  expect marks(state) == [none, none, none]
+}

@@ -1,0 +1,60 @@
+// A Husk from above, on the map and in the replay: a dark face in a whorl of leaves.
+import browser
+
+import ../rules/grid { Cell }
+import ../rules/husk { Husk }
+import ../rules/vector { Vector }
+import ../rules/watch { Watch }
+import ./brush { Pen, disc, glow }
+import ./chart { ink }
+import ./stage { ember }
+
+pub table Look | color: Literal {
+  asleep       | "#9a93a8"
+  held         | "#d49bff"
+  loose        | "#ff3b24"
+}
+
+// These are SVG paths, in hundredths of a cell.
+pub const whorl: Literal =
+  "M0 -38L9 -17L30 -24L19 -4L37 8L15 12L16 34L0 19L-16 34L-15 12L-37 8L-19 -4L-30 -24L-9 -17Z"
+
+pub const eyes: Literal = "M2 3L12 -6L10 5ZM-2 3L-12 -6L-10 5Z"
+
+pub fn look_of(standing: Husk, watch: Watch) -> Look {
+  if not standing.is_awake() { return :asleep }
+  if watch.covers(standing.cell) { :held } else { :loose }
+}
+
+pub fn draw(pen: Pen, cell: Cell, look: Look) {
+  in_cell(pen, cell, () => {
+    if look == :loose { glow(pen, Vector {}, 70.0, ember, 0.8) }
+    draw_whorl(pen, look.color, ink)
+    disc(pen, Vector {}, 14.0, ink)
+    if look != :asleep {
+      pen.fill_style = "#fff0b0"
+      pen.fill(Path2D(eyes))
+    }
+  })
+}
+
+// An empty outline marks where one was last watched.
+pub fn draw_trace(pen: Pen, cell: Cell, opacity: F64) {
+  in_cell(pen, cell, () => draw_whorl(pen, "transparent", ember.css(opacity: opacity)))
+}
+
+fn draw_whorl(pen: Pen, fill: Str, rim: Str) {
+  pen.line_width = 8
+  pen.stroke_style = rim
+  pen.stroke(Path2D(whorl))
+  pen.fill_style = fill
+  pen.fill(Path2D(whorl))
+}
+
+fn in_cell(pen: Pen, cell: Cell, paint: fn()) {
+  middle = Vector.middle_of(cell)
+  pen.save()
+  pen.transform(0.01, 0, 0, 0.01, middle.x, middle.y)
+  paint()
+  pen.restore()
+}
