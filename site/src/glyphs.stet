@@ -1,4 +1,5 @@
-// Two icons that match the game's own lanterns and scarecrows.
+// Icons that match the game's own lanterns, scarecrows and Husks.
+import ./paint/husk_token { Look }
 
 pub view LanternGlyph(is_lit: Bool) {
   <svg class="token lantern" class.on={is_lit} viewBox="0 0 18 24" aria-hidden="true">
@@ -14,5 +15,14 @@ pub view ScarecrowGlyph(is_carried: Bool) {
   <svg class="token scarecrow" class.on={is_carried} viewBox="0 0 20 24" aria-hidden="true">
     <circle cx="10" cy="7.5" r="2.7"/>
     <path d="M4 5.5L7.5 4L9 0H11.5L12.5 4L16 5.5ZM0 11H20L19 13.5H13.5L14.5 19.5L11 18.5V24H9V18.5L5.5 19.5L6.5 13.5H1Z"/>
+  </svg>
+}
+
+pub view HuskGlyph(look: Look, is_ringed: Bool = false) {
+  <svg class="token" viewBox="-50 -50 100 100" aria-hidden="true">
+    <path d={husk_token.whorl} fill={look.color}/>
+    <circle r="14" fill="#12112b"/>
+    if look != :asleep { <path d={husk_token.eyes} fill="#fff0b0"/> }
+    if is_ringed { <circle r="45" fill="none" stroke="#ffffff" stroke-width="7"/> }
   </svg>
 }

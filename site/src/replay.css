@@ -39,6 +39,8 @@ dd { margin: 0; font: 700 1.7rem var(--font-heading) }
 .legend .frozen::before { color: var(--frost) }
 .legend .vanished::before { color: #ff7aa8; border-top-style: dotted; border-radius: 0 }
 .legend .grown::before { color: #8dffb8 }
+.legend .husk::before { content: none }
+.legend :global(.token) { height: 28px; margin: -3px }
 
 .again { display: grid; grid-template-columns: 1fr 1fr; gap: 10px }
 .again button { height: 46px; font-weight: 600 }

@@ -4,6 +4,7 @@ import icons { Icon }
 
 import ./commands { SoundButton }
 import ./current
+import ./glyphs { HuskGlyph }
 import ./paint/overhead
 import ./playback
 import ./rules/game { lantern_count, longest_frame }
@@ -124,5 +125,13 @@ view Legend() {
     <li class="frozen">"Held by a scarecrow"</li>
     <li class="vanished">"Just vanished"</li>
     <li class="grown">"Just grew"</li>
+    if current.outing.game.is_haunted() {
+      <li class="husk"><HuskGlyph look={:asleep}/>"Husk, asleep"</li>
+      <li class="husk"><HuskGlyph look={:held}/>"Husk, held"</li>
+      <li class="husk"><HuskGlyph look={:loose}/>"Husk, loose"</li>
+    }
+    if current.outing.game.is_caught() {
+      <li class="husk"><HuskGlyph look={:loose} is_ringed={true}/>"It caught you"</li>
+    }
   </ul>
 }

@@ -71,6 +71,7 @@ test "the replay plays at the chosen speed, stops at its end, and can start over
   set_time_limit(120s)
   tab = open_replay()
   expect tab.is_visible("The corn keeps you") and tab.texts(css("dd"))[..2] == ["0:04", "0 of 3"]
+  expect tab.count(css(".legend li")) == 4
   tab.click("4×")
   tab.click("Play")
   wait(600ms)

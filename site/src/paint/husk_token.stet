@@ -1,5 +1,6 @@
 // A Husk from above, on the map and in the replay: a dark face in a whorl of leaves.
 import browser
+import math { tau }
 
 import ../rules/grid { Cell }
 import ../rules/husk { Husk }
@@ -41,6 +42,17 @@ pub fn draw(pen: Pen, cell: Cell, look: Look) {
 // An empty outline marks where one was last watched.
 pub fn draw_trace(pen: Pen, cell: Cell, opacity: F64) {
   in_cell(pen, cell, () => draw_whorl(pen, "transparent", ember.css(opacity: opacity)))
+}
+
+// A ring marks the one that caught her.
+pub fn draw_ring(pen: Pen, cell: Cell) {
+  in_cell(pen, cell, () => {
+    pen.begin_path()
+    pen.arc(0, 0, 45, 0, tau)
+    pen.line_width = 7
+    pen.stroke_style = "#ffffff"
+    pen.stroke()
+  })
 }
 
 fn draw_whorl(pen: Pen, fill: Str, rim: Str) {

@@ -1,4 +1,4 @@
-import test_tabs { BrowserTab, TestColor, css }
+import test_tabs { BrowserTab, TestColor, css, wait }
 
 import ../pilot { cell_c, cell_d, wait_by_a_lantern }
 import ../rules/warden { Choice }
@@ -49,4 +49,49 @@ test "the map shows a Husk that a scarecrow holds behind her back" {
   _ = player.play_choice(Choice { posts: true, turns_around: true })
   player.stand_until(10.0)
   expect look_on(player.tab, map, cell_c) == :held
+}
+
+const replay = css(".replay canvas")
+
+fn is_ringed(tab: BrowserTab, cell: Cell) -> Bool {
+  color_on(tab, replay, 5, Vector.middle_of(cell) + Vector { x: 0.45 }).b > 240
+}
+
+fn seek(tab: BrowserTab, seconds: F64) {
+  tab.type("Time in the replay", "{seconds.round_to(2)}")
+  wait(250ms)
+}
+
+test "the replay shows each Husk as asleep, held or loose, and rings the one that caught her" {
+  set_time_limit(5m)
+  var player = wait_by_a_lantern()
+  (tab, corners) = (player.tab, player.model.haunt.cells())
+  for seconds in [7.2, 8.5] {
+    player.stand_until(seconds)
+    _ = player.play_choice(Choice { turns_around: true })
+  }
+
+  while not player.model.is_caught() { _ = player.play_choice(Choice {}) }
+  expect tab.texts(css(".legend .husk"))
+    == ["Husk, asleep", "Husk, held", "Husk, loose", "It caught you"]
+  for (width, height) in [(320, 568), (568, 320), (740, 360), (1_000, 620)] {
+    tab.resize(width, height)
+    boxes = tab.bounding_boxes(css(".replay :is(canvas, h1, dt, input, button, li)"))
+    expect boxes.all(box => box.x >= 0.0 and box.x + box.width <= F64(width))
+    expect boxes.all(box => boxes.count(other => other.overlaps(box)) == 1)
+  }
+
+  seek(tab, 4.25)
+  expect corners.all(cell => look_on(tab, replay, cell) == :asleep)
+  seek(tab, 4.35)
+  expect corners.filter_map(cell => look_on(tab, replay, cell)) == [:loose, :asleep, :asleep]
+  seek(tab, 8.0)
+  expect look_on(tab, replay, cell_c) == :held and look_on(tab, replay, corners[0]) is none
+  seek(tab, player.model.seconds - 0.05)
+  expect look_on(tab, replay, cell_d) == :loose and not is_ringed(tab, cell_d)
+
+  tab.press_in("Time in the replay", "end")
+  wait(250ms)
+  expect player.model.haunt.cells().filter(cell => is_ringed(tab, cell)) == [cell_d]
+  expect color_on(tab, replay, 5, Vector.of_point(player.model.field.player.at)).b == 255
 }

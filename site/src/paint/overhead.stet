@@ -7,9 +7,11 @@ import ../rules/film { Film, Frame, Move }
 import ../rules/grid { Edge }
 import ../rules/plan { Plan }
 import ../rules/vector { Vector, ends_of }
+import ../rules/watch { Watch }
 import ./brush { Pen, disc, glow, noise }
 import ./chart
 import ./color { Color, hex }
+import ./husk_token
 import ./scenery
 import ./stage { flame, frost }
 
@@ -39,8 +41,18 @@ pub fn draw(pen: Pen, size: Vector, recording: Film, seconds: F64) {
   draw_hedges(pen, frame, marks)
   chart.draw_gate(pen, plan, frame.lost_lanterns.is_empty())
   for cell in frame.lost_lanterns { chart.draw_lantern(pen, cell) }
+  draw_husks(pen, frame)
   for pose in frame.scarecrows { chart.draw_scarecrow(pen, pose) }
   chart.draw_player(pen, frame.player, 0.2)
+}
+
+fn draw_husks(pen: Pen, frame: Frame) {
+  if frame.haunt.husks.is_empty() { return }
+  watch = Watch(frame.plan.value, frame.scarecrows + [frame.player])
+  for at, standing in frame.haunt.husks {
+    husk_token.draw(pen, standing.cell, husk_token.look_of(standing, watch))
+    if frame.haunt.catcher == at { husk_token.draw_ring(pen, standing.cell) }
+  }
 }
 
 // The edges that have just changed, each with a strength that fades from 1 to 0.
