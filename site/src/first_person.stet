@@ -4,6 +4,7 @@ import browser
 import ./current
 import ./paint/scene
 import ./paint/stalks
+import ./paint/vignette
 import ./poster
 import ./session
 import ./surface { Budget }
@@ -24,6 +25,7 @@ fn animate(canvas: HTMLCanvasElement) {
       scene.draw(
         pen, size, shapes, state.field, state.haunt.husks, state.lost_lanterns, state.seconds,
       )
+      vignette.draw(pen, size, session.warning.redness)
     }
 
     now = await Window.next_frame()
@@ -42,7 +44,7 @@ pub view FirstPerson() {
       if session.phase == :title {
         "A scarecrow in the corn at night"
       } else {
-        words.surroundings(current.outing.game.field)
+        words.surroundings(current.outing.game.field) + words.danger(current.outing.game)
       }
     }
     on.mount={await animate(element)}

@@ -23,6 +23,8 @@ pub view HuskGlyph(look: Look, is_ringed: Bool = false) {
     <path d={husk_token.whorl} fill={look.color}/>
     <circle r="14" fill="#12112b"/>
     if look != :asleep { <path d={husk_token.eyes} fill="#fff0b0"/> }
-    if is_ringed { <circle r="45" fill="none" stroke="#ffffff" stroke-width="7"/> }
+    if is_ringed {
+      <circle r="45" fill="none" stroke="#ffffff" stroke-width="7"/>
+    }
   </svg>
 }

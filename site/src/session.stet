@@ -4,6 +4,7 @@ import widgets/toasts
 
 import ./controls
 import ./current
+import ./dread { Dread }
 import ./records
 import ./remarks { Narrator }
 import ./rules/game { News }
@@ -22,6 +23,7 @@ pub var phase = Phase.title
 pub var acreage = Acreage.field
 pub var is_haunted = false
 pub var is_record = false
+pub var warning = Dread {}
 var narrator = Narrator {}
 
 // An address such as /?maze=12 chooses the first maze, so that two people can try the same one.
@@ -51,6 +53,7 @@ pub fn record_name(size: Acreage) -> Text {
 pub fn start() {
   current.start(@acreage.width, @seed, @is_haunted)
   @is_record = false
+  @warning = Dread {}
   @narrator = Narrator {}
   sound.wake()
   switch_to(:walking)
@@ -105,13 +108,16 @@ pub fn advance(seconds: F64) {
 }
 
 fn announce(news: News) {
+  state = current.outing.game
   if news.shift is some(shift) {
-    sound.rustle(current.outing.game.field.player, shift.opened)
-    sound.rustle(current.outing.game.field.player, shift.closed)
+    sound.rustle(state.field.player, shift.opened)
+    sound.rustle(state.field.player, shift.closed)
   }
 
-  if news.found_lantern { sound.chime(current.outing.game.lanterns_found()) }
-  if @narrator.remark(current.outing.game, news) is some(remark) { toasts.show(remark.text) }
+  for cell in news.footsteps { sound.footstep(state.field.player, cell) }
+  if @warning.feel(state.haunt.is_stalking(state.field), state.seconds) { sound.heartbeat() }
+  if news.found_lantern { sound.chime(state.lanterns_found()) }
+  if @narrator.remark(state, news) is some(remark) { toasts.show(remark.text) }
 }
 
 fn win() {

@@ -4,7 +4,7 @@ import math { pi }
 import storage
 
 import ./rules/field { Pose }
-import ./rules/grid { Edge }
+import ./rules/grid { Cell, Edge }
 import ./rules/vector { Vector }
 
 // Every sound goes out by the `outlet`, so that they can all be cut off at once.
@@ -64,6 +64,25 @@ pub fn rustle(listener: Pose, edge: Edge) {
       attack: 0.05,
       pan,
     })
+  }
+}
+
+// A thud and a dry crunch. It carries farther than a rustle, so she hears it across the Farm.
+pub fn footstep(listener: Pose, cell: Cell) {
+  (nearness, pan) = heard_from(listener, Vector.middle_of(cell))
+  volume = nearness.sqrt() * 0.5
+  tone(130.0, Envelope { volume, length: 0.2, pan })
+  for at, pitch in [900.0, 1_500.0] {
+    hiss(pitch, Envelope { volume: volume * 1.5, length: 0.16, delay: F64(at) * 0.06, pan })
+  }
+}
+
+// The higher tones are for small speakers, which can't play the lowest.
+pub fn heartbeat() {
+  for (delay, pitch, volume) in [(0.0, 58.0, 0.24), (0.17, 66.0, 0.17)] {
+    for overtone in [1.0, 2.0, 4.0] {
+      tone(pitch * overtone, Envelope { volume: volume / overtone, length: 0.2, delay })
+    }
   }
 }
 

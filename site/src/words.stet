@@ -2,7 +2,9 @@
 import math { tau }
 
 import ./rules/field { Field }
+import ./rules/game { Game }
 import ./rules/grid { Side }
+import ./rules/watch { Watch }
 
 // What the picture shows, for someone who can't see it.
 pub fn surroundings(world: Field) -> Text {
@@ -10,6 +12,14 @@ pub fn surroundings(world: Field) -> Text {
   side = Side.all[(world.player.heading / tau * 4.0).round().to_int_clamped(0, 4) % 4]
   ahead = if world.maze.plan.is_hedge(here.edge(side)) { "closed" } else { "open" }
   "Row {here.row + 1}, column {here.column + 1}, facing {side.name}. The way is {ahead}."
+}
+
+// A sentence to follow `surroundings`, if the picture shows a Husk or the warning of one.
+pub fn danger(state: Game) -> Text {
+  if not state.is_haunted() { return "" }
+  if state.haunt.is_stalking(state.field) { return " A Husk is near, and unwatched." }
+  in_view = Watch(state.field.maze.plan, [state.field.player])
+  if state.haunt.cells().any(cell => in_view.covers(cell)) { " A Husk is in sight." } else { "" }
 }
 
 pub fn goal(lanterns_lost: Int) -> Text {

@@ -77,7 +77,7 @@ class Session {
 
   hold(key, isDown) {
     const code = key === " " ? "Space" : `Key${key.toUpperCase()}`
-    return this.send("main", "KeyboardEvent", isDown ? "keydown" : "keyup", { key, code })
+    return this.send(this.find("dialog") ? "dialog" : "main", "KeyboardEvent", isDown ? "keydown" : "keyup", { key, code })
   }
 
   async press(key) {
@@ -104,14 +104,15 @@ function settled(act) {
 
 // Enters a small maze and takes the steps. Returns a function that gives both ears' samples from
 // one tick up to another.
-export async function record({ seed, mostTicks, isMuted = false }, steps) {
+export async function record({ seed, mostTicks, isMuted = false, maze = 4, isHaunted = false }, steps) {
   localStorage.muted = isMuted
   const session = new Session(seed, mostTicks)
-  const frame = Object.assign(document.createElement("iframe"), { src: "/?maze=4" })
+  const frame = Object.assign(document.createElement("iframe"), { src: `/?maze=${maze}` })
   frame.rig = page => session.rig(page)
   await new Promise(loaded => (document.body.appendChild(frame).onload = loaded))
   while (!session.find(".enter")) await settled(() => {})
   await session.send(".sizes button", "MouseEvent", "click")
+  if (isHaunted) await session.send(".haunted input", "MouseEvent", "click")
   await session.send(".enter", "MouseEvent", "click")
   await steps(session).finally(() => frame.remove())
 

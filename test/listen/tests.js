@@ -71,6 +71,85 @@ await test("Sound, pressed in the first note of the third lantern's chime, stops
   expect(peak(heard(found + 2, found + 31)) === 0, "there's sound while it's off")
 })
 
+// Each letter is a frame's key, where q is w with a, and e is w with d. The routes are the autopilot's.
+async function follow(session, route) {
+  // The page's first frame only starts its clock.
+  await session.wait(1)
+  for (const letter of `${route}.`) {
+    await session.hold("w", "qwe".includes(letter))
+    await session.hold("a", "qa".includes(letter))
+    await session.hold("d", "ed".includes(letter))
+    await session.wait(1)
+  }
+}
+
+const winningRoute =
+  "wwwwwwwwwwaaaqqwwaaaaqqqwddeewwwddddeeewwwewwwwwwwwwdddeewwewwwwwwwwewwwwwwwwqdddeewewewwww" +
+  "waaaaaaaaaaaddddddddddddddddddddddeeaaaqqwaaewwwwwwaaaqqwqddeewwwaqqqwaaaqqqwddewwewwwe"
+
+await test("M in the replay cuts off the winning chime, and M in a pause brings the sound back", async () => {
+  const isOn = (session, screen) => session.find(`${screen} .sound`).ariaPressed === "true"
+  let off
+  const heard = await record({ seed: 1, mostTicks: 230 }, async session => {
+    await follow(session, winningRoute)
+    expect(session.find("h1")?.textContent === "You’re out!" && isOn(session, ".replay"), "she hasn't won")
+    off = session.tick
+    await session.press("m")
+    expect(!isOn(session, ".replay"), "the replay's button shows that it's on")
+    await session.wait(30)
+
+    await session.send(".again .glass", "MouseEvent", "click")
+    await session.pressButton("Pause")
+    await session.press("m")
+    expect(isOn(session, "dialog"), "the dialog's button shows that it's off")
+    await session.send("dialog .primary", "MouseEvent", "click")
+    await session.pressButton("Post scarecrow")
+    await session.wait(2)
+  })
+
+  expect(peak(heard(off - 1, off)) > 0.1, "there's no chime")
+  expect(peak(heard(off + 1, off + 30)) === 0, "there's sound while it's off")
+  expect(peak(heard(off + 30, off + 32)) > 0.2, "the sound isn't back")
+})
+
+// She finds a lantern, and waits with her back to a Husk that comes from her right. It steps at
+// ticks 51, 58, 65 and 72, and from 65 it's near. This returns what the haunting adds to the sound.
+async function recordHusk(steps) {
+  const recordings = []
+  for (const isHaunted of [true, false]) {
+    recordings.push(await record({ seed: 1, mostTicks: 110, maze: 21, isHaunted }, async session => {
+      await follow(session, "wwwwwwwwwwaaaqqwwqwwwww")
+      await steps(session)
+    }))
+  }
+
+  return (from, to) => {
+    const [haunted, plain] = recordings.map(heard => heard(from, to))
+    const added = haunted.map((sample, at) => sample - plain[at])
+    return { left: peak(added.slice(0, added.length / 2)), right: peak(added.slice(added.length / 2)) }
+  }
+}
+
+await test("she hears each step from its side, and a heartbeat until she looks at the Husk", async () => {
+  const heard = await recordHusk(async session => {
+    await session.wait(77 - session.tick)
+    await session.press("t")
+    await session.wait(30)
+  })
+
+  const isSilent = ({ left, right }) => left + right < 1e-6
+  expect(isSilent(heard(0, 51)) && isSilent(heard(54, 58)) && isSilent(heard(61, 65)), "there's an extra sound")
+  const [far, near] = [heard(51, 52), heard(58, 59)]
+  expect(far.right > 0.05 && near.right > far.right * 1.2, "a nearer step isn't louder")
+  expect([far, near].every(step => step.right > step.left * 1.2), "a step isn't on her right")
+
+  // No step is sounding during these two beats.
+  for (const beat of [heard(71, 72), heard(77, 78)]) {
+    expect(beat.left > 0.1 && Math.abs(beat.left - beat.right) < 1e-6, "a heartbeat is missing")
+  }
+  expect(isSilent(heard(81, 107)), "her heart still beats while she looks at it")
+})
+
 const switches = {
   "the key": session => session.press("m"),
   "the button": session => session.pressButton("Sound"),

@@ -51,7 +51,11 @@ fn draw_husks(pen: Pen, state: Game) {
     if watch.covers(standing.cell) {
       husk_token.draw(pen, standing.cell, husk_token.look_of(standing, watch))
     } else if standing.last_watched is some(last) {
-      husk_token.draw_trace(pen, last.cell, 1.0 - 0.5 * (state.seconds - last.seconds) / time_to_forget)
+      husk_token.draw_trace(
+        pen,
+        last.cell,
+        1.0 - 0.5 * (state.seconds - last.seconds) / time_to_forget,
+      )
     }
   }
 }

@@ -4,6 +4,9 @@ import ./grid { Cell, Width }
 import ./husk { Husk }
 import ./watch { Watch }
 
+// She's warned of a Husk that's within this many steps' walk.
+const warning_steps = 3
+
 // `husks` is in waking order, and is empty if the game isn't haunted. `catcher` is the position of
 // the one that has caught her.
 pub type Haunt { pub readonly husks: List<Husk> = [], pub readonly catcher: Int? = none }
@@ -25,6 +28,19 @@ pub fn Haunt.in_corners(width: Width) -> Haunt {
 }
 
 pub fn Haunt.cells(self) -> List<Cell> { @husks.map(it => it.cell) }
+
+// Whether one that's awake and unwatched is near enough that she has to be warned.
+pub fn Haunt.is_stalking(self, world: Field) -> Bool {
+  awake = @husks.filter(it => it.is_awake())
+  if awake.is_empty() { return false }
+
+  (watch, distances) = (Watch.by_everyone(world), world.maze.plan.distances(world.player.at.cell()))
+  awake.any(
+    it => not watch.covers(it.cell)
+      and distances.get(it.cell) is some(steps)
+      and steps <= warning_steps
+  )
+}
 
 // Plays their part of a frame, and returns the cells that they've stepped into.
 pub fn Haunt.advance(edit self, world: Field, lanterns_found: Int, now: F64) -> List<Cell> {

@@ -237,3 +237,26 @@ test "a mark lasts for 25 seconds, and only a Husk that's been watched has one" 
   play_until(edit state, seen_at + 25.01)
   expect marks(state) == [none, none, none]
 }
+
+fn is_warned(state: Game) -> Bool { state.haunt.is_stalking(state.field) }
+
+test "she's warned from three steps away, until she looks at it" {
+  var state = chase()
+  play_until(edit state, 0.69)
+  expect not is_warned(state)
+  play_until(edit state, 0.7)
+  expect is_warned(state)
+  state.turn_around()
+  play_until(edit state, 1.3)
+  expect not is_warned(state)
+}
+
+test "there's no warning of one in the next cell that's asleep, held or behind a hedge" {
+  by_a_corner = field.staged(corridor(), standing(cell(1, 0), east), [])
+  expect loose_in([cell(0, 0)]).is_stalking(by_a_corner)
+  expect not Haunt.in_corners(7).is_stalking(by_a_corner)
+  expect not loose_in([cell(0, 0)])
+    .is_stalking(field.staged(corridor(), by_a_corner.player, [standing(cell(4, 0), west)]))
+  expect not loose_in([cell(6, 2)])
+    .is_stalking(field.staged(corridor(), standing(cell(6, 3), 0.0), []))
+}

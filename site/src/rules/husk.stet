@@ -19,7 +19,12 @@ pub data Sighting { cell: Cell, seconds: F64 }
 
 // It stands in the middle of its cell. She never sees it move, so one that wakes before her eyes
 // doesn't start reaching for her until she looks away.
-pub data Husk { cell: Cell, mood: Mood = :asleep, is_reaching: Bool = false, last_watched: Sighting? = none }
+pub data Husk {
+  cell: Cell,
+  mood: Mood = :asleep,
+  is_reaching: Bool = false,
+  last_watched: Sighting? = none,
+}
 
 pub fn Husk.is_awake(self) -> Bool { @mood is :held | :loose(_) }
 
