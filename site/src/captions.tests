@@ -1,6 +1,6 @@
 import test_tabs { BrowserTab, css, wait }
 
-import ./pilot { Pilot, enter_patch }
+import ./pilot { Pilot, enter_haunted, enter_patch }
 import ./remarks { Remark }
 import ./rules/autopilot
 import ./rules/game { Game, Steering }
@@ -61,7 +61,7 @@ fn try_every_caption(has_touch: Bool) {
   var player = Pilot { tab, model: Game(5, 7) }, tried = Set.of([try_every_window(tab)])
 
   // She backs into the gate, and on her way round this maze then hears all but the frost's remark.
-  while tried.size < Remark.all.size - 1 {
+  while tried.size < Remark.all.count(it => not it.text.contains("Husk")) - 1 {
     expect not player.model.is_won
     is_starting = player.model.seconds < 0.15
     _ = player.play_frame(
@@ -75,6 +75,17 @@ fn try_every_caption(has_touch: Bool) {
   for key in ["f", "space", "space", "space"] {
     tab.press(key)
     tried.add(try_every_window(tab))
+  }
+
+  // In this haunted maze she hears all the rest before she's caught.
+  tab.close()
+  player = enter_haunted(211, has_touch: has_touch)
+  while tried.size < Remark.all.size + 2 {
+    expect not player.model.is_over()
+    _ = player.play_frame(autopilot.steer(player.model))
+    if player.tab.texts(css(".toast")).any(text => not tried.has(text)) {
+      tried.add(try_every_window(player.tab))
+    }
   }
 
   expect Remark.all.all(remark => tried.has(remark.text)) and tried.size == Remark.all.size + 2

@@ -1,6 +1,6 @@
 import test_tabs { css, open_tab, role, wait }
 
-import ./pilot { cell_d, enter_haunted, wait_by_a_lantern }
+import ./pilot { cell_d, enter_haunted, enter_patch, wait_by_a_lantern }
 import ./rules/game { Game, News }
 import ./rules/warden { Warden }
 
@@ -49,4 +49,13 @@ test "a haunted win is kept apart from a best time that was saved before there w
   expect tab.texts(css(".sizes [aria-pressed=true]")) == ["Field 7 × 7 Best 0:45"]
   tab.click("Haunted")
   expect tab.texts(css(".sizes [aria-pressed=true]")) == ["Field 7 × 7 Best 1:10"]
+}
+
+test "the pause dialog teaches her about Husks, but only in a haunted game" {
+  is_haunted = each(false, true)
+  tab = if is_haunted { enter_haunted(21).tab } else { enter_patch(21) }
+  tab.press("escape")
+  for lesson in ["Look at a Husk", "walk backward to get away", "Post a scarecrow facing it"] {
+    expect tab.has_text(role(:dialog), lesson) == is_haunted
+  }
 }

@@ -27,6 +27,12 @@ pub view PauseDialog() {
       <li><b>"Walk backward"</b> " to keep a good corridor where it is."</li>
       <li><b>"Post a scarecrow"</b> " to hold all that it faces, such as your way home."</li>
       <li><b>"Follow the sparks"</b> " over the corn. They rise from the lost lanterns."</li>
+      if session.is_haunted {
+        <li>
+          <b>"Look at a Husk"</b>
+          " to hold it, and walk backward to get away. Post a scarecrow facing it, and you can turn your back."
+        </li>
+      }
     </ul>
     <HowToMove/>
     <div class="with-keys"><shortcuts.Sheet commands={commands.all}/></div>

@@ -1,30 +1,46 @@
 // What the game says as she goes. It teaches each trick at the moment when she could use it.
 import ./rules/game { Game, News }
 
-pub table Remark | is_tip: Bool | text: Str {
-  welcome        | false        | "The gate shuts behind you. Follow the sparks to the lanterns."
-  first_lantern  | false        | "You found a lantern. Two are still lost."
-  second_lantern | false        | "You found another. Just one more."
-  last_lantern   | false        | "That’s all three! The gate is unlocked."
-  locked_gate    | false        | "The gate won’t open without all three lanterns."
-  dead_end       | true         | "A dead end. Turn your back for a moment, and it may open."
-  hedge_gone     | true         | "Wasn’t there a hedge there before?"
-  hedge_grown    | true         | "That way used to be open. Walk backward to keep a path in sight."
-  frost          | false        | "Frosted corn can’t move while the scarecrow watches it."
+pub type Kind = alarm | event | tip
+
+// The first that fits is said. The tips come last, so that no event that was held back cuts one
+// off.
+pub table Remark | kind: Kind | text: Str {
+  welcome        | :event     | "The gate shuts behind you. Follow the sparks to the lanterns."
+  first_waking   | :alarm     | "A Husk wakes in the northeast. Look at it, walk backward, and post a scarecrow facing it."
+  second_waking  | :alarm     | "A second Husk wakes, in the northwest."
+  last_waking    | :alarm     | "The last Husk wakes, in the southwest."
+  first_lantern  | :event     | "You found a lantern. Two are still lost."
+  second_lantern | :event     | "You found another. Just one more."
+  last_lantern   | :event     | "That’s all three! The gate is unlocked."
+  locked_gate    | :event     | "The gate won’t open without all three lanterns."
+  frost          | :event     | "Frosted corn can’t move while the scarecrow watches it."
+  back_away      | :tip       | "A Husk can’t move while you look at it. Walk backward to get away."
+  post_a_guard   | :tip       | "Post a scarecrow facing a Husk, and you can turn your back."
+  dead_end       | :tip       | "A dead end. Turn your back for a moment, and it may open."
+  hedge_gone     | :tip       | "Wasn’t there a hedge there before?"
+  hedge_grown    | :tip       | "That way used to be open. Walk backward to keep a path in sight."
 }
 
 const seconds_to_read = 3.0
 
-// A narrator says nothing twice, and holds back a tip until there's been time to read the last
-// remark.
-pub data Narrator { said: Set<Remark> = Set(), last_spoke: F64 = 0.0 }
+// Whether a remark may replace one that she hasn't had time to read.
+table can_interrupt(next: Kind, last: Kind) -> Bool {
+  :alarm | _              => true
+  :event | :event or :tip => true
+  _      | _              => false
+}
+
+// A narrator says nothing twice.
+pub data Narrator { said: Set<Remark> = Set(), last_spoke: F64 = 0.0, last_kind: Kind = :event }
 
 pub fn Narrator.remark(edit self, state: Game, news: News) -> Remark? {
-  is_reading = state.seconds - @last_spoke < seconds_to_read
-  chosen =
-    try fitting(state, news).first_where(it => not @said.has(it) and not (it.is_tip and is_reading))
+  has_read = state.seconds - @last_spoke >= seconds_to_read
+  chosen = try fitting(state, news)
+    .first_where(it => not @said.has(it) and (has_read or can_interrupt(it.kind, @last_kind)))
   @said.add(chosen)
   @last_spoke = state.seconds
+  @last_kind = chosen.kind
   chosen
 }
 
@@ -35,8 +51,12 @@ fn fitting(state: Game, news: News) -> List<Remark> {
 
 fn fits(remark: Remark, state: Game, news: News) -> Bool {
   (plan, here) = (state.field.maze.plan, state.field.player.at.cell())
+  awake = state.haunt.husks.count(it => it.is_awake())
   match remark {
     :welcome => true
+    :first_waking | :back_away | :post_a_guard => awake >= 1
+    :second_waking => awake >= 2
+    :last_waking => awake == 3
     :first_lantern => state.lanterns_found() == 1
     :second_lantern => state.lanterns_found() == 2
     :last_lantern => state.lanterns_found() == 3
