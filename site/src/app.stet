@@ -8,13 +8,15 @@ import ./help { PauseDialog }
 import ./hud { Hud }
 import ./replay { Replay }
 import ./rules/game { Game }
+import ./rules/haunt { Haunt }
 import ./rules/maze { Maze }
 import ./rules/outing { Outing }
 import ./session
 import ./title { Title }
 
-// Whatever a handler or a task does, a hedge moves only in a frame of the session's own game.
+// Whatever a handler or a task does, a hedge or a Husk moves only in a frame of the session's game.
 claim never uses Maze.shifted except [Game.advance]
+claim never uses Haunt.advance except [Game.advance]
 claim never uses Game.advance except [Outing.advance]
 claim never uses Outing.advance except [session.advance]
 

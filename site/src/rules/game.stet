@@ -7,7 +7,7 @@ import ./field {
 }
 import ./geometry { Point, center }
 import ./grid { Cell, Edge, Width }
-import ./haunt { Haunt }
+import ./haunt { Haunt, is_fair_hunt }
 import ./maze { Shift, is_one_swap }
 import ./memory { Memory }
 import ./plan { can_walk }
@@ -63,11 +63,15 @@ pub type Game {
   claim if @is_won { @field.player.at.cell() == @field.maze.plan.gate_cell() }
   claim every cell in @lost_lanterns { @field.maze.plan.has_cell(cell) }
   claim @seconds >= 0.0
-  // Only a frame changes the maze, moves her, finds a lantern, wins or takes any time.
+  // She's never both out and caught, and no Husk stirs before its lantern is found.
+  claim if @is_won { @haunt.catcher is none }
+  claim @haunt.sleeps_from(lantern_count - @lost_lanterns.size)
+  // Only a frame changes the maze or a Husk, moves her, finds a lantern, wins or takes any time.
   claim every pub method except [advance] {
     identical(@field.maze, old @field.maze)
       and identical(@field.player, old @field.player)
       and @lost_lanterns == old @lost_lanterns
+      and identical(@haunt, old @haunt)
       and @is_won == old @is_won
       and identical(@seconds, old @seconds)
   }
@@ -138,6 +142,10 @@ pub fn Game.advance(edit self, steering: Steering, elapsed: F64) -> News {
 
   claim @seconds >= old @seconds
 
+  // The Husks go by where she now stands and faces, and move before the corn does.
+  claim is_fair_hunt(@field, old @field.maze.plan, old @haunt, @haunt, @seconds)
+  claim if @is_caught() { identical(@field.maze, old @field.maze) }
+
   // She gets where she is by way of gaps, and never through a hedge.
   claim can_walk(old @field.maze.plan, old @her_cell(), @her_cell(), 2)
 
@@ -150,10 +158,11 @@ pub fn Game.advance(edit self, steering: Steering, elapsed: F64) -> News {
     @lost_lanterns == old @lost_lanterns
   }
 
-  claim if elapsed > 0.0 and @is_near_the_middle() { not @lost_lanterns.has(@her_cell()) }
+  spec is_played = elapsed > 0.0 and not old @is_caught()
+  claim if is_played and @is_near_the_middle() { not @lost_lanterns.has(@her_cell()) }
 
   // With every lantern the gate does let her out, and then the game stands still.
-  claim if elapsed > 0.0 and @lost_lanterns.is_empty() and @is_at_gate() { @is_won }
+  claim if is_played and @lost_lanterns.is_empty() and @is_at_gate() { @is_won }
   claim if old @is_over() { identical(self, old self) }
 
   if @is_over() or elapsed <= 0.0 or elapsed.is_nan() { return News {} }
@@ -192,6 +201,8 @@ fn Game.move(edit self, steering: Steering, time: F64) {
 // Takes the lantern in her cell if it's in reach, and returns whether she did. With all three, she
 // can leave.
 fn Game.gather(edit self) -> Bool {
+  proved require not @is_caught()
+
   (at, lost) = (@field.player.at, @lost_lanterns.size)
   @lost_lanterns.retain(cell => not can_reach_lantern(at, cell))
   @is_won = @lost_lanterns.is_empty() and @is_at_gate()

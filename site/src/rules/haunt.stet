@@ -1,8 +1,9 @@
 // The Husks of one game, and how they hunt her. Only `Haunt.advance` can move one.
 import ./field { Field }
-import ./grid { Cell, Width }
+import ./grid { Cell, Side, Width }
 import ./husk { Husk }
-import ./watch { Watch }
+import ./plan { Plan }
+import ./watch { Watch, is_cell_watched, watches }
 
 // She's warned of a Husk that's within this many steps' walk.
 const warning_steps = 3
@@ -42,23 +43,91 @@ pub fn Haunt.is_stalking(self, world: Field) -> Bool {
   )
 }
 
+// It's awake, unwatched and has waited, and there's a gap between its cell and `target`.
+spec fn may_reach(world: Field, plan: Plan, hunter: Husk, target: Cell, now: F64) -> Bool {
+  hunter.mood is :loose(since)
+    and now - since >= 0.699
+    and not is_cell_watched(world, plan, hunter.cell)
+    and any side: Side { plan.through(hunter.cell, side) == target }
+}
+
+// It stays, or takes one fair step into an unwatched cell. If she can see it, it keeps its posture.
+spec fn is_fair_turn(world: Field, plan: Plan, before: Husk, after: Husk, now: F64) -> Bool {
+  (after.cell == before.cell
+      or (may_reach(world, plan, before, after.cell, now)
+        and not is_cell_watched(world, plan, after.cell)))
+    and if watches(plan, world.player, before.cell) { after.is_reaching == before.is_reaching }
+}
+
+// It catches her from where it stands.
+spec fn is_fair_catch(world: Field, plan: Plan, before: Husk, after: Husk, now: F64) -> Bool {
+  after.cell == before.cell and may_reach(world, plan, before, world.player.at.cell(), now)
+}
+
+// Each Husk has had a fair turn, and any new catch is fair too.
+pub spec fn is_fair_hunt(world: Field, plan: Plan, before: Haunt, after: Haunt, now: F64) -> Bool {
+  after.husks.size == before.husks.size
+    and every at in 0..before.husks.size {
+      is_fair_turn(world, plan, before.husks[at], after.husks[at], now)
+    }
+    and (after.catcher == before.catcher
+      or (after.catcher is some(at)
+        and 0 <= at < before.husks.size
+        and is_fair_catch(world, plan, before.husks[at], after.husks[at], now)))
+}
+
+// Each Husk whose lantern is still lost is fast asleep.
+pub spec fn Haunt.sleeps_from(self, lanterns_found: Int) -> Bool {
+  every at in 0..@husks.size { at < lanterns_found or @husks[at].mood is :asleep }
+}
+
 // Plays their part of a frame, and returns the cells that they've stepped into.
 pub fn Haunt.advance(edit self, world: Field, lanterns_found: Int, now: F64) -> List<Cell> {
+  claim is_fair_hunt(world, world.maze.plan, old self, self, now)
+  claim if (old self).sleeps_from(lanterns_found) { @sleeps_from(lanterns_found) }
+
   var footsteps = List<Cell>()
   if @husks.is_empty() { return footsteps }
 
   watch = Watch.by_everyone(world)
   for at in 0..@husks.size {
+    invariant is_fair_hunt(world, world.maze.plan, old self, self, now)
+    invariant every later in at..@husks.size { identical(@husks[later], (old @husks)[later]) }
+    invariant if (old self).sleeps_from(lanterns_found) { @sleeps_from(lanterns_found) }
+
     if @catcher is not none { break }
-    @husks[at].take_stock(world, watch, at < lanterns_found, now)
-    if @hunt(at, world, watch, now) is some(cell) { footsteps.push(cell) }
+    if @take_turn(at, world, watch, at < lanterns_found, now) is some(cell) { footsteps.push(cell) }
   }
 
   footsteps
 }
 
 // Returns the cell that this Husk steps into, if it does.
-fn Haunt.hunt(edit self, at: Int, world: Field, watch: Watch, now: F64) -> Cell? {
+fn Haunt.take_turn(
+  edit self,
+  at: Int,
+  world: Field,
+  watch: Watch,
+  is_called: Bool,
+  now: F64,
+) -> Cell? {
+  proved require 0 <= at < @husks.size
+  proved require every cell: Cell {
+    if is_cell_watched(world, world.maze.plan, cell) { watch.covers(cell) }
+  }
+
+  spec before = (old @husks)[at]
+  claim @husks.size == old @husks.size
+  claim every other in 0..@husks.size {
+    other == at or identical(@husks[other], (old @husks)[other])
+  }
+
+  claim is_fair_turn(world, world.maze.plan, before, @husks[at], now)
+  claim @catcher == old @catcher
+    or (@catcher == at and is_fair_catch(world, world.maze.plan, before, @husks[at], now))
+  claim if before.mood is :asleep and not is_called { @husks[at].mood is :asleep }
+
+  @husks[at].take_stock(world, watch, is_called, now)
   if not @husks[at].is_ready(now) { return none }
   (plan, her_cell) = (world.maze.plan, world.player.at.cell())
   (_, next) = plan.step_nearer(plan.distances(her_cell), @husks[at].cell)

@@ -34,6 +34,9 @@ pub fn Husk.is_ready(self, now: F64) -> Bool {
 
 // Begins its part of a frame. `is_called` says that its lantern has been found.
 pub fn Husk.take_stock(edit self, world: Field, watch: Watch, is_called: Bool, now: F64) {
+  // It's ready only if it's unwatched now, and was loose before this frame.
+  claim if @is_ready(now) { not watch.covers(@cell) and identical(@mood, old @mood) }
+
   @mood = @next_mood(is_called, watch.covers(@cell), now)
   @last_watched = @next_sighting(watch, now)
   if @is_awake() and not @is_reaching {

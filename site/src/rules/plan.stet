@@ -120,6 +120,8 @@ pub fn Plan.is_connected(self) -> Bool {
 
 // The first step toward the goal that `distances` were measured from, or none at the goal.
 pub fn Plan.step_nearer(self, distances: Map<Cell, Int>, from: Cell) -> (Side, Cell)? {
+  claim if result is some((side, next)) { @through(from, side) == next }
+
   distance = try distances.get(from)
   for side in Side.all {
     next = @through(from, side) else continue
