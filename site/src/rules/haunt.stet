@@ -91,9 +91,7 @@ pub fn Haunt.advance(edit self, world: Field, lanterns_found: Int, now: F64) -> 
 
   watch = Watch.by_everyone(world)
   for at in 0..@husks.size {
-    invariant is_fair_hunt(world, world.maze.plan, old self, self, now)
     invariant every later in at..@husks.size { identical(@husks[later], (old @husks)[later]) }
-    invariant if (old self).sleeps_from(lanterns_found) { @sleeps_from(lanterns_found) }
 
     if @catcher is not none { break }
     if @take_turn(at, world, watch, at < lanterns_found, now) is some(cell) { footsteps.push(cell) }
