@@ -16,6 +16,9 @@ site = Path(os.environ["SITE"])
 tests = Path(__file__).parent / "listen"
 reports = queue.Queue()
 
+# The tests are dealt out among this many browsers, to keep the script under a minute.
+shares = 4
+
 
 class Handler(http.server.SimpleHTTPRequestHandler):
     def translate_path(self, path):
@@ -52,21 +55,29 @@ def find_chromium():
     return next((it for it in names if it and shutil.which(it)), None) or sys.exit("No Chromium.")
 
 
-server = http.server.ThreadingHTTPServer(("127.0.0.1", 0), Handler)
-threading.Thread(target=server.serve_forever, daemon=True).start()
-with tempfile.TemporaryDirectory(ignore_cleanup_errors=True) as profile:
+def start_browser(profiles, share):
     # Chromium has no sandbox for root.
-    flags = ["--headless", f"--user-data-dir={profile}"] + ["--no-sandbox"] * (os.getuid() == 0)
-    browser = subprocess.Popen(
-        [find_chromium(), *flags, f"http://127.0.0.1:{server.server_port}/listen/"],
+    flags = ["--headless", f"--user-data-dir={profiles}/{share}"] + ["--no-sandbox"] * (os.getuid() == 0)
+    return subprocess.Popen(
+        [find_chromium(), *flags, f"http://127.0.0.1:{server.server_port}/listen/#{share}/{shares}"],
         stderr=subprocess.DEVNULL,
         start_new_session=True,
     )
+
+
+server = http.server.ThreadingHTTPServer(("127.0.0.1", 0), Handler)
+threading.Thread(target=server.serve_forever, daemon=True).start()
+with tempfile.TemporaryDirectory(ignore_cleanup_errors=True) as profiles:
+    browsers, failures = [], {}
     try:
-        failures = reports.get(timeout=300)
+        for share in range(shares):
+            browsers.append(start_browser(profiles, share))
+        for _ in browsers:
+            failures.update(reports.get(timeout=300))
     finally:
-        os.killpg(browser.pid, signal.SIGKILL)
-        browser.wait()
+        for browser in browsers:
+            os.killpg(browser.pid, signal.SIGKILL)
+            browser.wait()
 
 for title, failure in failures.items():
     print(f"FAILED {title}: {failure}" if failure else f"passed {title}")

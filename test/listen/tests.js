@@ -2,8 +2,11 @@
 import { randomNumbers, record } from "./recorder.js"
 
 const failures = {}
+const [share, shares] = location.hash.slice(1).split("/").map(Number)
+let dealt = 0
 
 async function test(title, body) {
+  if (dealt++ % shares !== share) return
   failures[title] = await body().then(() => null, error => `${error}`)
 }
 
