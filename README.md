@@ -1,6 +1,6 @@
 # The Restless Corn Maze
 
-A first-person maze whose hedges move whenever nobody is looking. Find three lost lanterns, and get back to the gate. You carry two scarecrows, whose gaze freezes everything they face. When you're out, or give up, an overhead replay shows what happened behind your back.
+A first-person maze whose hedges move whenever nobody is looking. Find three lost lanterns, and get back to the gate. You carry two scarecrows, whose gaze freezes everything they face. When you're out, or give up, an overhead replay shows what happened behind your back. In a haunted game, three Husks also hunt you whenever nobody is looking.
 
 It's a web page written in Stet, and drawn on a 2D canvas. Stet's pages are experimental, and this one has only been tried in Chromium.
 
@@ -92,17 +92,24 @@ The proofs are about calls that return. They don't rule out a panic, and they'd 
 - No frame takes you through a hedge. That's checked on every step.
 - At most two scarecrows are posted. Each faces the way that you did, and neither moves nor turns until it's picked up. A pick-up takes just one, and never if the straight line to it touches a hedge. You can always post one that you carry, and pick up one that's near and in the clear.
 - A game starts with three lanterns lost. One is found just when a frame ends with you in its cell and within half a cell of it, and it's never lost again.
-- A game is won only in the gate's cell, with no lantern lost. A frame that ends at the gate with none lost does win, and later frames change nothing in the game. How near the gate that has to be is only tested.
-- A best time is replaced only by a quicker one in the same size. Which time is submitted, and saving it, are only tested.
+- A game is won only in the gate's cell, with no lantern lost. A frame that ends at the gate with none lost does win, unless you were caught in an earlier one. After a win or a catch, frames change nothing in the game. How near the gate that has to be is only tested.
+- A best time is replaced only by a quicker one under the same name. Which time is submitted, that each size has a name for haunted games and another for the rest, and saving it, are only tested.
+
+**The Husks** (haunt.stet). These would still hold if no Husk ever moved.
+
+- Only a frame changes a Husk. In it, each stays or takes one step through a gap, from an unwatched cell into an unwatched one. That goes by where you stand and face at the end of the frame, and by the hedges before the corn's move, which changes nothing that anyone sees.
+- A Husk catches you only from an unwatched cell, through a gap into yours. Neither it nor the corn moves in that frame, and you never both win and are caught.
+- No two share a cell, and none changes its posture while you watch its cell.
+- None wakes before its lantern is found. None steps or catches unless it's awake, and its own timer has run for 0.699 seconds. When that timer starts is only tested.
 
 **The replay's film** (film.stet and outing.stet)
 
-- Each of its frames has the time, maze, player, scarecrows and lanterns of the game at that moment. They're in order, and none is changed later.
-- It misses no change of the maze, and is never 0.04 seconds behind the game.
-- After a win or `Outing.give_up`, its last frame is the game as it ended, and that's the frame for the film's last moment. Giving up changes nothing in the game, and adds no move. It's only tested that the page films this frame before it opens the replay, and plays as far as it.
+- Each of its frames has the time, maze, player, scarecrows, lanterns and Husks of the game at that moment. They're in order, and none is changed later.
+- It misses no change of the maze or step of a Husk, and is never 0.04 seconds behind the game.
+- After a win, a catch or `Outing.give_up`, its last frame is the game as it ended, and that's the frame for the film's last moment. Giving up changes nothing in the game, and adds no move. It's only tested that the page films this frame before it opens the replay, and plays as far as it.
 - Its moves are just the changes between its frames, at their true times. The number of moves at any time is that of the frame that's shown.
 
-**The page's handlers.** The compiler checks that no handler or task shifts a hedge except by a filmed frame of the game, that only the first-person canvas plays frames, and that only the title and the replay start a game (app.stet). Only current.stet can put one game in place of another, and all that it does is pass calls on. That file is only tested, since the prover can't read a var that holds a `Maze`.
+**The page's handlers.** The compiler checks that no handler or task shifts a hedge or moves a Husk except by a filmed frame of the game, that only the first-person canvas plays frames, and that only the title and the replay start a game (app.stet). Only current.stet can put one game in place of another, and all that it does is pass calls on. That file is only tested, since the prover can't read a var that holds a `Maze`.
 
 ## What's only tested
 
@@ -111,15 +118,17 @@ The proofs are about calls that return. They don't rule out a panic, and they'd 
 - That the picture is narrower than the view that holds hedges still, in any shape of window.
 - Planting, walking, measuring distances, where a scarecrow is posted, how far you can reach, and which of two is picked up.
 - That a game can be won. An autopilot that knows only what it has seen wins in every size, and plays whole games on the page.
-- All that the page shows: its controls, pause, figures and best times, how it fits the window, and pixels of the picture, the gate and its padlock, the map and the replay. Every caption is tried in the tightest windows of each layout, with a mouse and by touch, but only in the fonts that the test's browser has.
-- The sound's direction, and its switch. test/listen.py records the built page's sound, and checks it sample by sample.
+- That the Husks do wake, step and catch on time, and by the shortest walk, and the map's marks and the warning. A plain model checks those in games whose corn moves, and the ray caster checks which cells are watched.
+- That a haunted game can be won. A player who posts scarecrows at the Husks, and knows only what she sees and hears, wins three chosen mazes of each size within two minutes. Without the scarecrows she doesn't.
+- All that the page shows: its controls, pause, figures and best times, how it fits the window, and pixels of the picture, the gate and its padlock, the Husks, the red edges, the map and the replay. Every caption is tried in the tightest windows of each layout, with a mouse and by touch, but only in the fonts that the test's browser has.
+- The sound's direction, the Husks' steps, the heartbeat and the switch. test/listen.py records the built page's sound, and checks it sample by sample.
 
 Nobody has listened to the sound. The frame rate has only been measured without a GPU. The picture drops its resolution while frames are slow.
 
 ## The code
 
-- site/src/rules has the rules and their claims, and no vars or views. Start with field.stet, where the three rules meet. The page plays through outing.stet, which keeps a game and its film together.
+- site/src/rules has the rules and their claims, and no vars or views. Start with field.stet, where the three rules meet. The Husks' are in haunt.stet, husk.stet and watch.stet. The page plays through outing.stet, which keeps a game and its film together.
 - site/src/paint draws the first-person picture (scene.stet), the map and the replay.
 - The rest of site/src is the page. current.stet holds its game, session.stet the rest of its state, and app.stet its screens.
 
-It uses Stet's look, icons, dialog, toasts and shortcuts. The toasts are restyled as captions. The walking keys are handled by hand, since shortcuts hears presses and not held keys. The lantern's and the scarecrow's icons are drawn by hand, to match the game's own.
+It uses Stet's look, icons, dialog, toasts and shortcuts. The toasts are restyled as captions. The walking keys are handled by hand, since shortcuts hears presses and not held keys. The lantern's, the scarecrow's and the Husk's icons are drawn by hand, to match the game's own.
