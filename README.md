@@ -15,6 +15,7 @@ It's a web page written in Stet, and drawn on a 2D canvas. Stet's pages are expe
 | Turn | ← →, or A D | Drag sideways |
 | Post a scarecrow, or pick one up | Space, F | Use the buttons |
 | Turn around | T | Use the button |
+| Raise the mirror | Q | Use the button |
 | Pause, or switch the sound off | Esc, M | Use the buttons |
 
 Turn your back on a dead end, and it may open. Walk backward to keep a good corridor. Sparks over the corn lead to the lanterns, the moon stays in the north, and the pumpkins never move. The small map shows the hedges that a scarecrow holds, and others as you saw them in the last 25 seconds, so it may be wrong.
@@ -23,7 +24,7 @@ There are three sizes, and the browser keeps your best time in each. An address 
 
 ## The rules
 
-1. No hedge appears or vanishes while you or a posted scarecrow can see any part of its place. Each of you sees about 100°, to any distance, and only hedges and their corners block the view.
+1. No hedge appears or vanishes while you or a posted scarecrow can see any part of its place. Each of you sees about 100°, to any distance, and you also see behind you while your mirror is up. Only hedges and their corners block the view.
 2. Each change removes exactly one hedge and adds exactly one.
 3. Every cell stays connected to the gate.
 
@@ -40,13 +41,34 @@ A scarecrow is posted up to 0.7 cells ahead, and can be picked up from 0.85 cell
 - A caption shows whole, and covers no button, nor the lanterns and clock, nor the map, in any window from 320 by 568 or 568 by 320 upward.
 - The gate is chained and padlocked until you have all three lanterns, and you can see that when you stand against it.
 
+## The mirror
+
+In every game you carry a hand mirror. Q or **Mirror** raises it for two seconds of game time, and it's then misted for five. Pressing does nothing while it's up or misted, and the button counts down the seconds until it's ready. Each game starts with it down and ready. You walk, turn and use the scarecrows as usual while it's up, and best times count whether you used it or not.
+
+It shows 60° straight behind you, to any distance, drawn as the main picture is. What's behind you on your left is on its left, and you aren't in it.
+
+**Seeing in the mirror is seeing.** Otherwise you could watch a hedge change or a Husk move in it, which the rules forbid.
+
+- While it's up, it holds the hedges and the Husks that it shows, just as your eyes do. A Husk that it has held has to wait afresh, and gives no warning until the mirror leaves it.
+- The hedges and Husks that you see in it go on your map, and a hedge that has changed counts as a surprise.
+- The map and the replay show its gaze along with yours.
+- Like your eyes, it holds and maps a little more than its picture shows: about 66°.
+
+**These always hold:**
+
+1. It shows the maze as it is at that moment, and nothing that a hedge hides. So it vanishes the moment it's down, and doesn't fade.
+2. It's never up for more than two seconds of game time in any seven.
+3. A game in which you never raise it plays exactly as it did before there was one.
+
+In any window from 320 by 568 or 568 by 320 upward, its glass is at least 140 pixels wide. It leaves the center of the main picture clear, and overlaps no button or caption, nor the lanterns and clock, nor the map.
+
 ## Haunted games
 
 **Haunted** is a switch on the title screen, for any size. It's off when the page loads, and "Same maze again" keeps it. A maze's number plants the same hedges and lanterns either way, and the corn keeps its three rules. Haunted games have their own best times.
 
 **Waking.** Three Husks stand asleep in the northeast, northwest and southwest corners. They wake in that order, each two seconds of game time after you find your first, second and third lantern. A sleeping Husk never moves or catches.
 
-**Watching.** A cell is watched while you or a posted scarecrow stands in it, or sees any part of it with the gaze that holds hedges. The outside of its hedge doesn't count. Husks hold no hedge, and block neither your sight nor your way.
+**Watching.** A cell is watched while you or a posted scarecrow stands in it, or sees any part of it with the gaze that holds hedges, which includes your mirror's. The outside of its hedge doesn't count. Husks hold no hedge, and block neither your sight nor your way.
 
 **Hunting.** A Husk is ready once its cell has been unwatched for 0.7 seconds on end, since it woke or last stepped. It then considers the next cell on the shortest walk to yours, as the hedges stand now.
 
