@@ -40,6 +40,7 @@ pub type Field {
   pub readonly maze: Maze,
   pub readonly player: Pose,
   pub readonly scarecrows: List<Pose> = [],
+  pub readonly is_mirror_up: Bool = false,
 }
   claim @scarecrows.size <= scarecrow_count
   claim @maze.plan.has_cell(@player.at.cell())
@@ -142,6 +143,8 @@ pub fn Field.turn(edit self, angle: F64) {
 pub fn Field.step(edit self, distance: F64) {
   @player.at = walking.step(@maze.plan, @player.at, @player.heading, distance)
 }
+
+pub fn Field.set_mirror(edit self, is_up: Bool) { @is_mirror_up = is_up }
 
 pub fn Field.carried(self) -> Int { scarecrow_count - @scarecrows.size }
 

@@ -10,6 +10,7 @@ import ./grid { Cell, Edge, Width }
 import ./haunt { Haunt, is_fair_hunt }
 import ./maze { Shift, is_one_swap }
 import ./memory { Memory }
+import ./mirror { Mirror }
 import ./plan { can_walk }
 import ./planting
 import ./restless
@@ -51,6 +52,7 @@ pub type Game {
   pub readonly haunt: Haunt = Haunt.empty(),
   pub readonly is_won: Bool = false,
   pub readonly memory: Memory = Memory {},
+  pub readonly mirror: Mirror = Mirror {},
   pub readonly seconds: F64 = 0.0,
   pub readonly noticed: Int = 0,
   motion: Steering = Steering {},
@@ -130,6 +132,13 @@ pub fn Game.turn_around(edit self) {
   if @about_face_left == 0.0 { @about_face_left = pi }
 }
 
+// This does nothing while it's up or misted.
+pub fn Game.raise_mirror(edit self) {
+  if not @mirror.is_ready(@seconds) { return }
+  @mirror = Mirror { raised_at: @seconds }
+  @field.set_mirror(true)
+}
+
 // Plays one frame. The corn moves last, so it's judged by the very view that's about to be drawn.
 pub fn Game.advance(edit self, steering: Steering, elapsed: F64) -> News {
   claim looks_the_same(@field, old @field.maze.plan, @field.maze.plan)
@@ -168,6 +177,7 @@ pub fn Game.advance(edit self, steering: Steering, elapsed: F64) -> News {
   if @is_over() or elapsed <= 0.0 or elapsed.is_nan() { return News {} }
   time = min(elapsed, longest_frame)
   @seconds += time
+  @field.set_mirror(@mirror.is_up(@seconds))
   @move(steering, time)
   found_lantern = @gather()
   surprises = @look_about()
