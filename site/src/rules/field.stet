@@ -1,5 +1,5 @@
 // The maze, and everyone who's watching it. Only `Field.shift` can change a hedge.
-import math { tau }
+import math { pi, tau }
 
 import ./geometry { Arrow, Point, Wedge, comes_between, separates }
 import ./grid { Edge }
@@ -13,15 +13,27 @@ pub const scarecrow_count = 2
 // The player and her scarecrows see this many radians to each side, or about 100° in all.
 pub const half_view = 0.875
 
+// Her mirror covers about 66°.
+const mirror_half_view = 0.575
+
 // She can pick up a scarecrow that's within this many cells.
 const arms_reach = 0.85
 
 // A heading is in radians, clockwise from north.
-pub data Pose { at: Point, heading: F64 }
+pub data Pose { at: Point, heading: F64, is_in_mirror: Bool = false }
 
 pub fn Pose.gaze(self) -> Gaze {
-  (left, right) = (Arrow.along(@heading - half_view), Arrow.along(@heading + half_view))
+  spread = if @is_in_mirror { mirror_half_view } else { half_view }
+  (left, right) = (Arrow.along(@heading - spread), Arrow.along(@heading + spread))
   Gaze { eye: @at, wedge: Wedge { left, right } }
+}
+
+// Her mirror looks straight behind her, from her own eye.
+pub fn Pose.in_mirror(self) -> Pose { Pose { at: @at, heading: @heading + pi, is_in_mirror: true } }
+
+// All that she sees by: her eyes, and her mirror while it's up.
+pub fn views_of(player: Pose, is_mirror_up: Bool) -> List<Pose> {
+  if is_mirror_up { [player, player.in_mirror()] } else { [player] }
 }
 
 // An edge is listed once for each of them that sees it.
@@ -61,13 +73,14 @@ pub proof fn she_is_never_shut_in(field: Field) {
   }
 }
 
-// Whether the player or a scarecrow can see any part of the edge, if the hedges stand as in `plan`.
-pub spec fn is_watched(field: Field, plan: Plan, edge: Edge) -> Bool {
-  is_watched_by(field.player, field.scarecrows, plan, edge)
-}
+pub fn Field.her_views(self) -> List<Pose> { views_of(@player, @is_mirror_up) }
 
-spec fn is_watched_by(player: Pose, scarecrows: [Pose], plan: Plan, edge: Edge) -> Bool {
-  can_see(plan, player.gaze(), edge) or any pose in scarecrows { can_see(plan, pose.gaze(), edge) }
+// Whether the player, her raised mirror or a scarecrow can see any part of the edge, if the hedges
+// stand as in `plan`.
+pub spec fn is_watched(field: Field, plan: Plan, edge: Edge) -> Bool {
+  can_see(plan, field.player.gaze(), edge)
+    or (field.is_mirror_up and can_see(plan, field.player.in_mirror().gaze(), edge))
+    or any pose in field.scarecrows { can_see(plan, pose.gaze(), edge) }
 }
 
 // No edge differs between the two plans that someone would see in either of them.
@@ -84,16 +97,7 @@ pub fn Field.watched_edges(self) -> Set<Edge> {
     if is_watched(self, @maze.plan, edge) { result.has(edge) }
   }
 
-  var edges = look(@maze.plan, @player.gaze()).edges
-  for at, pose in @scarecrows {
-    invariant every edge: Edge {
-      if is_watched_by(@player, @scarecrows[..at], @maze.plan, edge) { edges.has(edge) }
-    }
-
-    edges = edges.union(look(@maze.plan, pose.gaze()).edges)
-  }
-
-  edges
+  Set.of(edges_seen_by(@maze.plan, @her_views() + @scarecrows))
 }
 
 // Neither the player nor a scarecrow stands where a hedge on this edge would.
@@ -124,6 +128,10 @@ pub fn Field.shift(edit self, shift: Shift) -> Bool {
 
   shifted = @maze.shifted(shift) else return false
   proof sight.hidden_changes_stay_hidden(@maze.plan, shifted.plan, @player.gaze())
+  if @is_mirror_up {
+    proof sight.hidden_changes_stay_hidden(@maze.plan, shifted.plan, @player.in_mirror().gaze())
+  }
+
   prove every pose in @scarecrows {
     every edge: Edge {
       can_see(shifted.plan, pose.gaze(), edge) == can_see(@maze.plan, pose.gaze(), edge)

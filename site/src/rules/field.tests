@@ -7,8 +7,13 @@ import ./sketches { cell, small_maze }
 // This opens the dead end that she starts by facing, and closes a gap that's round the corner.
 const through_dead_end = Shift { opened: cell(1, 1).edge(:north), closed: cell(0, 1).edge(:north) }
 
-pub fn staged(take layout: Maze, player: Pose, take scarecrows: List<Pose>) -> Field {
-  Field { maze: layout, player, scarecrows }
+pub fn staged(
+  take layout: Maze,
+  player: Pose,
+  take scarecrows: List<Pose>,
+  is_mirror_up: Bool = false,
+) -> Field {
+  Field { maze: layout, player, scarecrows, is_mirror_up }
 }
 
 fn Field.walk(edit self, tenths: Int) {
@@ -28,6 +33,27 @@ test "a gaze reaches just over 50° to each side, whichever way its owner faces"
       expect (bearing - F64(degrees)).floor_mod(360.0).is_near(expected, 0.01)
     }
   }
+}
+
+test "her mirror's gaze reaches 33° to each side of straight behind her" {
+  for degrees in 0..=360 {
+    pose = Pose { at: Point { x: 12_345, y: 6_789 }, heading: F64(degrees) * pi / 180.0 }
+    gaze = pose.in_mirror().gaze()
+    expect gaze.eye == pose.at and gaze.wedge.is_open()
+    for (arrow, expected) in [(gaze.wedge.left, 147.05), (gaze.wedge.right, 212.95)] {
+      bearing = F64(arrow.x).atan2(-F64(arrow.y)) * 180.0 / pi
+      expect (bearing - F64(degrees)).floor_mod(360.0).is_near(expected, 0.01)
+    }
+  }
+}
+
+test "a dead end behind her holds while her mirror is up, and can open once it's down" {
+  var field = Field(small_maze())
+  field.turn(pi)
+  field.set_mirror(true)
+  expect not field.shift(through_dead_end)
+  field.set_mirror(false)
+  expect field.shift(through_dead_end)
 }
 
 test "a dead end holds while she faces it, and can open once she turns her back" {

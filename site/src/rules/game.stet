@@ -14,7 +14,6 @@ import ./mirror { Mirror }
 import ./plan { can_walk }
 import ./planting
 import ./restless
-import ./sight { look }
 import ./vector { Vector }
 import ./walking
 
@@ -230,7 +229,7 @@ pub fn Game.is_at_gate(self) -> Bool {
 }
 
 fn Game.look_about(edit self) -> List<Edge> {
-  seen = look(@field.maze.plan, @field.player.gaze()).edges
+  seen = Set.of(field.edges_seen_by(@field.maze.plan, @field.her_views()))
   surprises = @memory.take_in(@field.maze.plan, seen, @seconds)
   @noticed += surprises.size
   surprises

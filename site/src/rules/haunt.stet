@@ -3,7 +3,7 @@ import ./field { Field }
 import ./grid { Cell, Side, Width }
 import ./husk { Husk }
 import ./plan { Plan }
-import ./watch { Watch, is_cell_watched, watches }
+import ./watch { Watch, is_cell_watched, she_watches }
 
 // She's warned of a Husk that's within this many steps' walk.
 const warning_steps = 3
@@ -56,7 +56,7 @@ spec fn is_fair_turn(world: Field, plan: Plan, before: Husk, after: Husk, now: F
   (after.cell == before.cell
       or (may_reach(world, plan, before, after.cell, now)
         and not is_cell_watched(world, plan, after.cell)))
-    and if watches(plan, world.player, before.cell) { after.is_reaching == before.is_reaching }
+    and if she_watches(world, plan, before.cell) { after.is_reaching == before.is_reaching }
 }
 
 // It catches her from where it stands.

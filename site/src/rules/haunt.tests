@@ -141,6 +141,30 @@ test "it stays for as long as she looks, and then has to wait afresh" {
   expect places(state) == [in_corridor('D')]
 }
 
+test "her mirror holds it, marks it and stills the warning, and it then has to wait afresh" {
+  var state = chase()
+  play_until(edit state, 2.7)
+  expect places(state) == [in_corridor('D')] and is_warned(state) and marks(state) == [none]
+  state.raise_mirror()
+  play_until(edit state, 4.69)
+  expect not is_warned(state) and marks(state) == [in_corridor('D')]
+  play_until(edit state, 5.39)
+  expect is_warned(state) and not state.is_caught()
+  play_until(edit state, 5.4)
+  expect state.is_caught()
+}
+
+test "it doesn't step round a corner into a cell that her mirror shows" {
+  world = field.staged(corridor(), standing(in_corridor('E'), east), [])
+  var state = game.staged(world, loose_in([cell(1, 0)]), [])
+  play_until(edit state, 1.3)
+  state.raise_mirror()
+  play_until(edit state, 3.29)
+  expect places(state) == [cell(0, 0)]
+  play_until(edit state, 4.0)
+  expect places(state) == [cell(0, 1)]
+}
+
 test "they line up behind a scarecrow, and are still ready when it's picked up" {
   var state = chase(scarecrows: [standing(in_corridor('C'), east)], others: [cell(1, 0)])
   play_until(edit state, 20.0)
@@ -203,6 +227,17 @@ test "one that wakes before her eyes doesn't reach for her until she looks away"
   play_until(edit state, 5.0)
   expect awake(state) == [true, false, false] and not state.haunt.husks.any(it => it.is_reaching)
   _ = look_away(edit state)
+  expect state.haunt.husks.map(it => it.is_reaching) == [true, false, false]
+}
+
+test "one that wakes in her mirror doesn't reach for her until it's down" {
+  world = field.staged(corridor(), standing(cell(3, 0), west), [])
+  var state = game.staged(world, Haunt.in_corners(7), [cell(3, 0), cell(0, 3), cell(6, 3)])
+  play_until(edit state, 1.0)
+  state.raise_mirror()
+  play_until(edit state, 2.99)
+  expect awake(state) == [true, false, false] and not state.haunt.husks.any(it => it.is_reaching)
+  play_until(edit state, 3.0)
   expect state.haunt.husks.map(it => it.is_reaching) == [true, false, false]
 }
 

@@ -20,7 +20,7 @@ data ModelHusk {
 
 fn ModelHusk.is_awake(self) -> Bool { @frames_called > 20 }
 
-data Model { husks: List<ModelHusk>, catcher: Int? = none, frame: Int = 0 }
+data Model { husks: List<ModelHusk>, catcher: Int? = none, frame: Int = 0, raised_at: Int = -99 }
 
 // The cells after `from` on the way to `to`. A maze has no loops, so there's only one way.
 fn way(plan: Plan, from: Cell, to: Cell, behind: Cell? = none) -> List<Cell>? {
@@ -37,9 +37,24 @@ fn way_to_her(world: Field, from: Cell) -> List<Cell> {
   way(world.maze.plan, from, world.player.at.cell()) else panic("a maze is connected")
 }
 
+// The mirror is up for the 19 frames that end within two seconds, and is ready after seven. The
+// game's clock may fall just short of that, so she doesn't press in the frame that ends at seven.
+fn Model.may_press(self) -> Bool { @frame != @raised_at + 70 }
+fn Model.is_mirror_up(self) -> Bool { @frame < @raised_at + 20 }
+
+fn Model.press_mirror(edit self) {
+  if @frame >= @raised_at + 70 { @raised_at = @frame }
+}
+
+fn Model.watch(self, world: Field) -> Watch {
+  var watchers = world.scarecrows + [world.player]
+  if @is_mirror_up() { watchers.push(world.player.in_mirror()) }
+  Watch(world.maze.plan, watchers)
+}
+
 fn Model.play(edit self, world: Field, lanterns_found: Int) {
   @frame += 1
-  watch = Watch.by_everyone(world)
+  watch = @watch(world)
   for at in 0..3 {
     var it = @husks[at]
     if at < lanterns_found { it.frames_called += 1 }
@@ -72,14 +87,14 @@ fn Model.play(edit self, world: Field, lanterns_found: Int) {
 fn Model.warns(self, world: Field) -> Bool {
   @husks.any(
     it => it.is_awake()
-      and not Watch.by_everyone(world).covers(it.cell)
+      and not @watch(world).covers(it.cell)
       and way_to_her(world, it.cell).size <= 3
   )
 }
 
 test "while the corn moves, the Husks, their marks and the warning agree with a plain model" {
   set_time_limit(5m)
-  (width, seed) = (each(5, 7, 11), each(0..12))
+  (width, seed, uses_mirror) = (each(5, 7, 11), each(0..12), each(false, true))
   var state = Game(width, seed, is_haunted: true), rng = random.new(seed)
   corners = [cell(width - 1, 0), cell(0, 0), cell(0, width - 1)]
   var model = Model { husks: corners.map(it => ModelHusk { cell: it }) }
@@ -90,6 +105,11 @@ test "while the corn moves, the Husks, their marks and the warning agree with a 
       steering: Steering { walk: -1.0 },
       posts: rng.chance(0.1),
       turns_around: rng.chance(0.1),
+    }
+
+    if uses_mirror and rng.chance(0.1) and model.may_press() {
+      state.raise_mirror()
+      model.press_mirror()
     }
 
     hedges = state.field.maze

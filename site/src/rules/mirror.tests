@@ -1,7 +1,10 @@
+import math { pi }
 import random
 
+import ./autopilot
 import ./game { Game, Steering }
 import ./haunt { play_until }
+import ./sight
 
 fn is_up_at(edit state: Game, seconds: F64) -> Bool {
   play_until(edit state, seconds)
@@ -56,4 +59,37 @@ test "she walks, turns and uses her scarecrows as usual while it's up" {
     expect mirrored.field.is_mirror_up and mirrored.field.player == plain.field.player
     expect mirrored.field.scarecrows == plain.field.scarecrows
   }
+}
+
+test "she remembers the border behind her once it's raised, but nothing that's beside her" {
+  var state = Game(7, 3)
+  play_until(edit state, 1.0)
+  before = state.memory.glimpses.keys()
+  state.raise_mirror()
+  play_until(edit state, 1.01)
+  expect state.memory.glimpses.keys() == before + [state.field.maze.plan.gate()]
+}
+
+test "all that a plain ray caster meets in the mirror keeps still, and goes on her map" {
+  set_time_limit(2m)
+  var state = Game(7, each(0..6)), shifts = 0
+  while state.seconds < 60.0 and not state.is_won {
+    state.raise_mirror()
+    before = state.field.maze.plan
+    news = state.advance(autopilot.steer(state), 0.1)
+    if not state.field.is_mirror_up { continue }
+
+    if news.shift is not none { shifts += 1 }
+    (after, her) = (state.field.maze.plan, state.field.player)
+    for degrees in -30..=30 {
+      angle = her.heading + F64(180 + degrees) * pi / 180.0
+      for edge in sight.edges_along(before, her.at, angle.sin(), -angle.cos()) {
+        expect after.is_hedge(edge) == before.is_hedge(edge)
+        expect state.memory.has_seen_since(edge, state.seconds)
+      }
+    }
+  }
+
+  // The rest of the corn goes on moving.
+  expect shifts > 5
 }

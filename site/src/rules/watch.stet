@@ -12,9 +12,15 @@ pub spec fn watches(plan: Plan, pose: Pose, cell: Cell) -> Bool {
   }
 }
 
+// Whether she watches the cell herself, with her eyes or in her raised mirror.
+pub spec fn she_watches(world: Field, plan: Plan, cell: Cell) -> Bool {
+  watches(plan, world.player, cell)
+    or (world.is_mirror_up and watches(plan, world.player.in_mirror(), cell))
+}
+
 // Whether she or a scarecrow watches the cell, if the hedges stand as in `plan`.
 pub spec fn is_cell_watched(world: Field, plan: Plan, cell: Cell) -> Bool {
-  watches(plan, world.player, cell) or any pose in world.scarecrows { watches(plan, pose, cell) }
+  she_watches(world, plan, cell) or any pose in world.scarecrows { watches(plan, pose, cell) }
 }
 
 // The cells that some watchers stand in, and the gaps that they see.
@@ -38,7 +44,7 @@ pub fn Watch.by_everyone(world: Field) -> Watch {
     if is_cell_watched(world, world.maze.plan, cell) { result.covers(cell) }
   }
 
-  Watch(world.maze.plan, world.scarecrows + [world.player])
+  Watch(world.maze.plan, world.scarecrows + world.her_views())
 }
 
 pub fn Watch.covers(self, cell: Cell) -> Bool {
