@@ -43,7 +43,7 @@ A scarecrow is posted up to 0.7 cells ahead, and can be picked up from 0.85 cell
 
 ## The mirror
 
-In every game you carry a hand mirror. Q or **Mirror** raises it for two seconds of game time, and it's then misted for five. Pressing does nothing while it's up or misted, and the button counts down the seconds until it's ready. Each game starts with it down and ready. You walk, turn and use the scarecrows as usual while it's up, and best times count whether you used it or not.
+In every game you carry a hand mirror. Q or **Mirror** raises it for two seconds of game time, and it's then misted for five. Pressing does nothing while it's up or misted, and the button counts down the seconds until it's ready. On a French keyboard, whose Q turns you left, use the key above that one. Each game starts with it down and ready. You walk, turn and use the scarecrows as usual while it's up, and best times count whether you used it or not.
 
 It shows 60° straight behind you, to any distance, drawn as the main picture is. What's behind you on your left is on its left, and you aren't in it.
 

@@ -29,6 +29,7 @@ dialog { background: #1a1838; color: var(--cream) }
 .token { width: auto; height: 24px; color: #57526f; fill: currentColor; transition: color .5s }
 .token.lantern.on { color: var(--flame); filter: drop-shadow(0 0 6px #ffb347aa) }
 .token.scarecrow.on { color: var(--frost) }
+.token.mirror { color: inherit }
 
 /* Toasts work as captions. Just the newest shows, up in the sky, and a drag goes through it. */
 .toasts { --toasts-inset: 16px 0 auto 0; margin-inline: auto }

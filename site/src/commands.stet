@@ -5,12 +5,13 @@ import widgets/shortcuts { Command }
 import ./session
 import ./sound
 
-pub type Action = post | pick_up | turn_around | mute | pause
+pub type Action = post | pick_up | turn_around | mirror | mute | pause
 
 pub const all: List<Command<Action>> = [
   Command { id: Action.post, label: "Post scarecrow", keys: "space" },
   Command { id: Action.pick_up, label: "Pick it up", keys: "f" },
   Command { id: Action.turn_around, label: "Turn around", keys: "t" },
+  Command { id: Action.mirror, label: "Mirror", keys: "q" },
   Command { id: Action.mute, label: "Sound on or off", keys: "m" },
   Command { id: Action.pause, label: "Pause", keys: "escape" },
 ]
@@ -22,7 +23,18 @@ live available = all.filter(command => session.phase == :walking or command.id =
 
 // A held key counts once, so that a long press of Space doesn't post both scarecrows.
 pub fn press(event: KeyEvent) {
-  if @listener.press(event, @available) is some(chosen) and not event.repeat { run(chosen) }
+  if @listener.press(as_qwerty(event), @available) is some(chosen) and not event.repeat {
+    run(chosen)
+  }
+}
+
+// A French keyboard swaps Q and A, so its Q turns her left, and mustn't raise the mirror as well.
+fn as_qwerty(event: KeyEvent) -> KeyEvent {
+  match (event.code[..], event.key.lower_ascii()[..]) {
+    ("KeyA", "q") => KeyEvent { ..event, key: "a" }
+    ("KeyQ", "a") => KeyEvent { ..event, key: "q" }
+    else => event
+  }
 }
 
 pub fn run(chosen: Action) {
@@ -30,6 +42,7 @@ pub fn run(chosen: Action) {
     :post => session.post_scarecrow()
     :pick_up => session.pick_up_scarecrow()
     :turn_around => session.turn_around()
+    :mirror => session.raise_mirror()
     :mute => sound.toggle()
     :pause => session.pause()
   }
@@ -50,10 +63,10 @@ pub view ActionButton(does: Action, children: view(), ...button) {
 }
 
 // This one also shows its command's label and key.
-pub view LabeledButton(does: Action, children: view(), disabled: Bool = false) {
+pub view LabeledButton(does: Action, children: view(), disabled: Bool = false, ...button) {
   command = all.first_where(it => it.id == does) else return
 
-  <ActionButton does={does} class="glass" aria-label={command.label} disabled={disabled}>
+  <ActionButton does={does} class="glass" aria-label={command.label} disabled={disabled} ...>
     children()
     <span class="label">{command.label}</span>
     <shortcuts.KeyCaps keys={command.keys}/>

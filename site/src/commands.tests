@@ -8,6 +8,7 @@ with test_tabs
 data Effects {
   carried: Int = 2,
   faces_south: Bool = false,
+  has_used_mirror: Bool = false,
   is_muted: Bool = false,
   is_paused: Bool = false,
 }
@@ -16,6 +17,7 @@ fn effects(tab: BrowserTab) -> Effects {
   Effects {
     carried: tab.count(css(".hud .scarecrow.on")),
     faces_south: tab.name_of(picture).contains("facing south"),
+    has_used_mirror: tab.count(css(".actions [aria-label=Mirror]:disabled")) == 1,
     is_muted: tab.count(css(".switches [aria-pressed=false]")) == 1,
     is_paused: tab.count(role(:dialog)) == 1,
   }
@@ -34,6 +36,7 @@ fn ready_for(chosen: Action) -> BrowserTab {
 table done_once(chosen: Action) -> Effects {
   :post or :pick_up => Effects { carried: 1 }
   :turn_around      => Effects { faces_south: true }
+  :mirror           => Effects { has_used_mirror: true }
   :mute             => Effects { is_muted: true }
   :pause            => Effects { is_paused: true }
 }
@@ -52,6 +55,14 @@ test "each command's key acts once, however long it's held" {
 
   tab.key_up(command.keys)
   expect effects(tab) == done_once(command.id)
+}
+
+test "on a French keyboard, the Q that turns her left leaves the mirror to the key above it" {
+  pressed = [
+    ("KeyA", "q"), ("KeyA", "Q"), ("KeyQ", "a"), ("KeyQ", "q"), ("KeyA", "a"), ("KeyX", "q"),
+  ]
+  expect pressed.map(((code, key)) => as_qwerty(KeyEvent { code, key }).key)
+    == ["a", "a", "q", "q", "a", "q"]
 }
 
 type Press = mouse | finger | second_finger | enter

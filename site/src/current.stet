@@ -15,6 +15,7 @@ pub fn start(width: Width, seed: Int, is_haunted: Bool) {
 
 pub fn advance(steering: Steering, seconds: F64) -> News { @outing.advance(steering, seconds) }
 pub fn turn_around() { @outing.turn_around() }
+pub fn raise_mirror() { @outing.raise_mirror() }
 pub fn post_scarecrow() -> Bool { @outing.post_scarecrow() }
 pub fn pick_up_scarecrow() -> Bool { @outing.pick_up_scarecrow() }
 pub fn give_up() { @outing.give_up() }

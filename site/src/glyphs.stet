@@ -1,4 +1,4 @@
-// Icons that match the game's own lanterns, scarecrows and Husks.
+// Icons that match the game's own lanterns, scarecrows, mirror and Husks.
 import ./paint/husk_token { Look }
 
 pub view LanternGlyph(is_lit: Bool) {
@@ -15,6 +15,21 @@ pub view ScarecrowGlyph(is_carried: Bool) {
   <svg class="token scarecrow" class.on={is_carried} viewBox="0 0 20 24" aria-hidden="true">
     <circle cx="10" cy="7.5" r="2.7"/>
     <path d="M4 5.5L7.5 4L9 0H11.5L12.5 4L16 5.5ZM0 11H20L19 13.5H13.5L14.5 19.5L11 18.5V24H9V18.5L5.5 19.5L6.5 13.5H1Z"/>
+  </svg>
+}
+
+pub view MirrorGlyph() {
+  <svg class="token mirror" viewBox="0 0 16 24" aria-hidden="true">
+    <ellipse
+      cx="8"
+      cy="8.5"
+      rx="6.3"
+      ry="7.5"
+      fill="none"
+      stroke="currentColor"
+      stroke-width="1.8"
+    />
+    <path d="M7 16H9L9.8 22.5Q8 25 6.2 22.5ZM4.5 8L8.5 4L9.3 4.8L5.3 8.8ZM6 11L10.8 6.2L11.6 7L6.8 11.8Z"/>
   </svg>
 }
 

@@ -21,13 +21,21 @@
 
 .actions { position: absolute; inset: auto 0 0; display: flex; justify-content: center; gap: 10px }
 .actions :global(button) { gap: 10px; height: auto; padding: 12px 16px }
+.readiness { display: grid; place-items: center; width: 18px; height: 24px; color: var(--cream); font-weight: 700 }
+
+/* This makes room for four buttons that show their keys. */
+@media (hover: hover) and ((max-width: 800px) or (max-height: 440px)) {
+  .actions { gap: 6px }
+  .actions :global(button) { gap: 5px; padding-inline: 8px; font-size: .85rem }
+}
 
 @media (max-width: 640px) {
   .hud { inset: 10px }
   .progress { flex-direction: column; align-items: start; gap: 6px; max-width: calc(100% - 190px) }
   .progress :global(.token) { height: 26px }
   .actions { gap: 6px }
-  .actions :global(button) { flex: 1; flex-direction: column; gap: 4px; padding: 10px 4px; font-size: .85rem }
+  .actions :global(button) { flex: 1; flex-direction: column; justify-content: start; gap: 4px; padding: 10px 2px; font-size: .85rem; line-height: 1.15; white-space: normal }
+  .actions :global(svg) { height: 24px }
 }
 
 @media (max-width: 640px), (hover: none) {

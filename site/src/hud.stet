@@ -4,7 +4,7 @@ import icons { Icon }
 
 import ./commands { ActionButton, LabeledButton, SoundButton }
 import ./current
-import ./glyphs { LanternGlyph, ScarecrowGlyph }
+import ./glyphs { LanternGlyph, MirrorGlyph, ScarecrowGlyph }
 import ./paint/memory_map
 import ./rules/field { scarecrow_count }
 import ./rules/game { lantern_count }
@@ -75,5 +75,24 @@ view Actions() {
       <Icon name={icons.hand}/>
     </LabeledButton>
     <LabeledButton does={:turn_around}><Icon name={icons.rotate_cw}/></LabeledButton>
+    <MirrorButton/>
   </div>
+}
+
+// The count takes the icon's place, since a low window has no room for labels.
+view MirrorButton() {
+  state = current.outing.game
+  wait = state.mirror.whole_seconds_to_wait(state.seconds)
+
+  <LabeledButton
+    does={:mirror}
+    disabled={wait > 0}
+    aria-description={
+      if wait > 0 { "Ready in {wait.with_noun("second", "seconds")}" } else { "Ready" }
+    }
+  >
+    <span class="readiness">
+      if wait > 0 { "{wait}s" } else { <MirrorGlyph/> }
+    </span>
+  </LabeledButton>
 }

@@ -45,6 +45,30 @@ test "the corn is green until a scarecrow faces it" {
   expect blueness(tab) > 20
 }
 
+test "the Mirror button counts down the seconds until it's ready" {
+  set_time_limit(120s)
+  tab = enter_maze()
+  expect not tab.is_disabled("Mirror") and tab.count(css(".token.mirror")) == 1
+  tab.click("Mirror")
+  wait(500ms)
+  for seconds in reverse 1..=7 {
+    expect tab.is_disabled("Mirror") and tab.texts(css(".readiness")) == ["{seconds}s"]
+    expect tab.attribute("Mirror", "aria-description")?.starts_with("Ready in {seconds} second")
+      == true
+    wait(1s)
+  }
+
+  expect not tab.is_disabled("Mirror") and tab.count(css(".token.mirror")) == 1
+}
+
+test "the keys still work when the Mirror button that has the focus is disabled" {
+  tab = enter_maze()
+  tab.press_in("Mirror", "enter")
+  wait(100ms)
+  hold(tab, "left", 650ms)
+  expect tab.is_disabled("Mirror") and tab.name_of(picture).contains("facing west")
+}
+
 test "holding Space posts just one scarecrow, and a third is refused" {
   tab = enter_maze()
   tab.key_down("space")

@@ -127,6 +127,7 @@ fn win() {
 }
 
 pub fn turn_around() { current.turn_around() }
+pub fn raise_mirror() { current.raise_mirror() }
 
 pub fn post_scarecrow() {
   if current.post_scarecrow() {

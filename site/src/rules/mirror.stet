@@ -17,3 +17,9 @@ pub fn Mirror.is_ready(self, now: F64) -> Bool {
   then = @raised_at else return true
   now - then >= time_up + time_misted
 }
+
+// This is what its button counts down.
+pub fn Mirror.whole_seconds_to_wait(self, now: F64) -> Int {
+  then = @raised_at else return 0
+  (time_up + time_misted - (now - then)).ceil().to_int_clamped(0, 7)
+}

@@ -66,6 +66,7 @@ pub fn Outing.pick_up_scarecrow(edit self) -> Bool {
 }
 
 pub fn Outing.turn_around(edit self) { @game.turn_around() }
+pub fn Outing.raise_mirror(edit self) { @game.raise_mirror() }
 
 // The film ends on the game just as she leaves it. This takes no time, and moves no hedge.
 pub fn Outing.give_up(edit self) {
