@@ -13,6 +13,7 @@
   --frost: #9fe3ff;
   --rim: #ffffff26;
   --map-size: clamp(120px, 25vmin, 260px);
+  --low-mirror-width: clamp(156px, 23vw, 48vh);
 }
 
 body { background: var(--night) }

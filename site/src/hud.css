@@ -47,3 +47,8 @@
   .actions { justify-content: end }
   .actions :global(.label) { display: none }
 }
+
+/* The goal wraps sooner than reach the mirror's place. */
+@media (max-height: 440px) and (width > 640px) {
+  .progress { max-width: calc(100% - var(--map-size) - var(--low-mirror-width) - 72px) }
+}

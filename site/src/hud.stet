@@ -5,6 +5,7 @@ import icons { Icon }
 import ./commands { ActionButton, LabeledButton, SoundButton }
 import ./current
 import ./glyphs { LanternGlyph, MirrorGlyph, ScarecrowGlyph }
+import ./looking_glass { LookingGlass }
 import ./paint/memory_map
 import ./rules/field { scarecrow_count }
 import ./rules/game { lantern_count }
@@ -19,6 +20,7 @@ pub view Hud() {
   <div class="hud">
     <Progress found={found}/>
     <div class="corner"><Switches/><MemoryMap/></div>
+    if current.outing.game.field.is_mirror_up { <LookingGlass/> }
     <Actions/>
   </div>
 }

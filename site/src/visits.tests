@@ -5,6 +5,7 @@ import ./paint/chart
 import ./rules/vector { Vector }
 
 pub const picture = css(".first-person")
+pub const glass = css(".looking-glass canvas")
 
 // Starts on maze 3. From its gate, the way runs one cell north to a hedge, and then turns west.
 pub fn enter_maze() -> BrowserTab {

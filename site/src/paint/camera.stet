@@ -7,6 +7,9 @@ import ../rules/vector { Vector }
 // The picture is narrower than `field.half_view`, so nothing changes even at its very edge.
 const widest_half_view = 0.76
 
+// The mirror's is 30° to each side, which is likewise narrower than what it holds.
+const mirror_half_view = pi / 6.0
+
 pub const eye_height = 0.36
 
 // Nothing that's nearer than this is drawn.
@@ -23,13 +26,14 @@ pub data Camera {
 }
 
 pub fn Camera.new(pose: Pose, size: Vector) -> Camera {
+  half_view = if pose.is_in_mirror { mirror_half_view } else { widest_half_view }
   Camera {
     at: Vector.of_point(pose.at),
     heading: pose.heading,
     forward: Vector.along(pose.heading),
     right: Vector.along(pose.heading + pi / 2.0),
     size,
-    focal: max(size.x / 2.0 / widest_half_view.tan(), size.y * 0.42),
+    focal: max(size.x / 2.0 / half_view.tan(), size.y * 0.42),
     horizon: size.y * 0.54,
   }
 }

@@ -20,3 +20,14 @@ test "facing east, south is on the right and the ground is below the horizon" {
   expect camera.project(Vector { x: 7.0, y: 6.0 }).x > 600.0
   expect not camera.frames(Vector { x: 4.0, y: 5.0 }, 0.5)
 }
+
+test "the mirror's picture is 60° wide, and is inside the view that it holds still" {
+  camera = Camera(facing_east.in_mirror(), Vector { x: 142.0, y: 94.0 })
+  expect camera.project(camera.at + Vector.along(pi * 240.0 / 180.0)).x.is_near(0.0, 0.001)
+  expect camera.project(camera.at + Vector.along(pi * 300.0 / 180.0)).x.is_near(142.0, 0.001)
+
+  wedge = facing_east.in_mirror().gaze().wedge
+  for arrow in [wedge.left, wedge.right] {
+    expect not camera.frames(camera.at + Vector { x: F64(arrow.x), y: F64(arrow.y) }, 0.0)
+  }
+}

@@ -1,7 +1,9 @@
 // The first-person picture. It draws only the edges that `look` reports, which are the ones that
 // the rules hold still, so it has no way to show a hedge changing.
+import browser
+
 import ../rules/field { Field }
-import ../rules/game { lantern_count }
+import ../rules/game { Game, lantern_count }
 import ../rules/grid { Cell, Edge }
 import ../rules/husk { Husk }
 import ../rules/sight { look }
@@ -28,11 +30,13 @@ pub fn draw(
   husks: [Husk],
   lost_lanterns: [Cell],
   seconds: F64,
+  is_in_mirror: Bool = false,
 ) {
+  viewer = if is_in_mirror { world.player.in_mirror() } else { world.player }
   found = lantern_count - lost_lanterns.size
   stage = Stage {
     pen,
-    camera: Camera(world.player, size),
+    camera: Camera(viewer, size),
     seconds,
     lamps: lost_lanterns.map(cell => Vector.middle_of(cell)),
     own_light: 0.7 + 0.2 * F64(found),
@@ -44,11 +48,28 @@ pub fn draw(
     lantern.draw_beacon(stage, Vector.of_edge(world.maze.plan.gate()))
   }
 
-  seen = look(world.maze.plan, world.player.gaze()).edges.keys()
+  seen = look(world.maze.plan, viewer.gaze()).edges.keys()
   draw_ground(stage, world, seen)
   for figure in figures.back_to_front(stage, world, husks, seen) {
     draw_figure(stage, shapes, figure, found)
   }
+}
+
+// What she'd see if she turned around, with its left and right swapped.
+pub fn draw_reflection(pen: Pen, size: Vector, shapes: [StalkShape], state: Game) {
+  draw(
+    pen,
+    size,
+    shapes,
+    state.field,
+    state.haunt.husks,
+    state.lost_lanterns,
+    state.seconds,
+    is_in_mirror: true,
+  )
+  pen.set_transform(-1, 0, 0, 1, size.x, 0)
+  pen.draw_image(pen.canvas, 0, 0)
+  pen.reset_transform()
 }
 
 fn draw_ground(stage: Stage, world: Field, seen: [Edge]) {
