@@ -1,9 +1,10 @@
-import test_tabs { BrowserTab, css, wait }
+import test_tabs { BoundingBox, BrowserTab, css, wait }
 
 import ./pilot { Pilot, enter_haunted, enter_patch }
 import ./remarks { Remark }
 import ./rules/autopilot
 import ./rules/game { Game, Steering }
+import ./visits { glass, picture }
 
 with test_tabs
 
@@ -40,16 +41,58 @@ test "in a small window, neither a short caption nor the longest covers anything
 
 // The corners of each layout's range, where it has the least room or the largest map.
 const windows = [
-  (320, 568), (640, 441), (640, 700),    // Narrow
-  (568, 320), (640, 440),                // Narrow and low
-  (641, 320), (720, 440), (1_001, 320),  // Low
-  (641, 441), (1_000, 441),              // Middling
-  (1_001, 441), (1_001, 1_040),          // Wide
+  (320, 568), (568, 568), (640, 441), (640, 700),  // Narrow
+  (568, 320), (640, 440),                          // Narrow and low
+  (641, 320), (720, 440), (1_001, 320),            // Low
+  (641, 441), (801, 441), (1_000, 441),            // Middling
+  (1_001, 441), (1_001, 1_040),                    // Wide
 ]
 
+// Returns the box of the mirror, which has to be up.
+fn expect_a_clear_mirror(tab: BrowserTab, width: Int, height: Int) -> BoundingBox {
+  expect_a_clear_caption(tab, width, height)
+  (across, down) = (F64(width), F64(height))
+  mirror = tab.bounding_box(css(".looking-glass"))
+  middle_quarter = BoundingBox {
+    x: across * 0.375,
+    y: down * 0.375,
+    width: across / 4.0,
+    height: down / 4.0,
+  }
+
+  expect tab.bounding_box(glass).width >= 140.0 and not mirror.overlaps(middle_quarter)
+
+  boxes = tab.bounding_boxes(css(".hud .glass, .toast")) + [mirror]
+  for box in boxes {
+    expect box.x >= 0.0
+      and box.x + box.width <= across
+      and box.y >= 0.0
+      and box.y + box.height <= down
+    expect (width, height, boxes.filter(other => other.overlaps(box))) == (width, height, [box])
+  }
+
+  expect not tab.overflows_horizontally(css(".hud .glass"))
+  mirror
+}
+
+// Where the mirror goes in each of the windows. That depends on nothing else, and it couldn't be up
+// for every caption.
+fn places_of_the_mirror(has_touch: Bool) -> List<BoundingBox> {
+  tab = enter_patch(7, has_touch: has_touch)
+  tab.press("q")
+  wait(125ms)
+  places = windows.map(((width, height)) => expect_a_clear_mirror(tab, width, height))
+  tab.close()
+  places
+}
+
 // Returns the caption's text.
-fn try_every_window(tab: BrowserTab) -> Text {
-  for (width, height) in windows { expect_a_clear_caption(tab, width, height) }
+fn try_every_window(tab: BrowserTab, mirrors: [BoundingBox]) -> Text {
+  for at, (width, height) in windows {
+    expect_a_clear_caption(tab, width, height)
+    covered = tab.bounding_boxes(css(".progress, .toast")).filter(box => box.overlaps(mirrors[at]))
+    expect (width, height, covered) == (width, height, [])
+  }
 
   // A small picture is quicker to play in.
   tab.resize(320, 320)
@@ -57,8 +100,9 @@ fn try_every_window(tab: BrowserTab) -> Text {
 }
 
 fn try_every_caption(has_touch: Bool) {
+  mirrors = places_of_the_mirror(has_touch)
   tab = enter_patch(7, has_touch: has_touch)
-  var player = Pilot { tab, model: Game(5, 7) }, tried = Set.of([try_every_window(tab)])
+  var player = Pilot { tab, model: Game(5, 7) }, tried = Set.of([try_every_window(tab, mirrors)])
 
   // She backs into the gate, and on her way round this maze then hears all but the frost's remark.
   while tried.size < Remark.all.count(it => not it.text.contains("Husk")) - 1 {
@@ -68,13 +112,13 @@ fn try_every_caption(has_touch: Bool) {
       if is_starting { Steering { walk: -1.0 } } else { autopilot.steer(player.model) }
     )
     if tab.texts(css(".toast")).any(text => not tried.has(text)) {
-      tried.add(try_every_window(tab))
+      tried.add(try_every_window(tab, mirrors))
     }
   }
 
   for key in ["f", "space", "space", "space"] {
     tab.press(key)
-    tried.add(try_every_window(tab))
+    tried.add(try_every_window(tab, mirrors))
   }
 
   // In this haunted maze she hears all the rest before she's caught.
@@ -84,7 +128,7 @@ fn try_every_caption(has_touch: Bool) {
     expect not player.model.is_over()
     _ = player.play_frame(autopilot.steer(player.model))
     if player.tab.texts(css(".toast")).any(text => not tried.has(text)) {
-      tried.add(try_every_window(player.tab))
+      tried.add(try_every_window(player.tab, mirrors))
     }
   }
 
@@ -99,4 +143,35 @@ test "with a mouse, every caption shows whole and covers nothing, in any window"
 test "by touch, every caption shows whole and covers nothing, in any window" {
   set_time_limit(10m)
   try_every_caption(has_touch: true)
+}
+
+test "on common screens, and on those of odd shapes, the mirror is wide enough and covers nothing" {
+  set_time_limit(5m)
+  tab = enter_patch(7, has_touch: each(false, true))
+  tab.press("q")
+  wait(125ms)
+  for (width, height) in [
+    (390, 844), (844, 390), (768, 1_024), (1_280, 720), (1_920, 1_080),
+    (320, 1_200), (640, 640), (640, 639), (641, 440), (800, 441), (2_000, 320), (2_000, 441),
+  ] {
+    _ = expect_a_clear_mirror(tab, width, height)
+  }
+}
+
+test "on the smallest phones she walks on with one finger, and raises the mirror with another" {
+  set_time_limit(5m)
+  (width, height) = each((320, 568), (568, 320))
+  tab = enter_patch(2, has_touch: true)
+  tab.resize(width, height)
+  tab.finger_down(css(".drag-area"), 260.0, 240.0)
+  tab.finger_move(css(".drag-area"), 260.0, 180.0)
+  wait(125ms)
+  tab.finger_down("Mirror", 20.0, 20.0, finger: 2)
+  tab.finger_up(finger: 2)
+  expect tab.name_of(picture).starts_with("Row 5, column 3")
+
+  wait(750ms)
+  expect tab.name_of(picture).starts_with("Row 4, column 3") and tab.count(css(".stick")) == 1
+  expect tab.is_visible(Remark.welcome.text)
+  _ = expect_a_clear_mirror(tab, width, height)
 }
