@@ -35,6 +35,7 @@ tested claim if @phase == :replay {
   end.seconds == state.seconds
     and end.plan.value == state.field.maze.plan
     and end.player == state.field.player
+    and end.is_mirror_up == state.field.is_mirror_up
     and end.scarecrows == state.field.scarecrows
     and end.lost_lanterns == state.lost_lanterns
     and end.haunt == state.haunt

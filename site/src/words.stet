@@ -14,11 +14,11 @@ pub fn surroundings(world: Field) -> Text {
   "Row {here.row + 1}, column {here.column + 1}, facing {side.name}. The way is {ahead}."
 }
 
-// A sentence to follow `surroundings`, if the picture shows a Husk or the warning of one.
+// A sentence to follow `surroundings`, if the picture or the mirror shows a Husk, or warns of one.
 pub fn danger(state: Game) -> Text {
   if not state.is_haunted() { return "" }
   if state.haunt.is_stalking(state.field) { return " A Husk is near, and unwatched." }
-  in_view = Watch(state.field.maze.plan, [state.field.player])
+  in_view = Watch(state.field.maze.plan, state.field.her_views())
   if state.haunt.cells().any(cell => in_view.covers(cell)) { " A Husk is in sight." } else { "" }
 }
 

@@ -2,7 +2,7 @@ import test_tabs { BrowserTab, TestColor, css, wait }
 
 import ../pilot { cell_c, cell_d, wait_by_a_lantern }
 import ../rules/warden { Choice }
-import ../visits { color_on }
+import ../visits { color_on, picture }
 
 with test_tabs
 
@@ -94,4 +94,38 @@ test "the replay shows each Husk as asleep, held or loose, and rings the one tha
   wait(250ms)
   expect player.model.haunt.cells().filter(cell => is_ringed(tab, cell)) == [cell_d]
   expect color_on(tab, replay, 5, Vector.of_point(player.model.field.player.at)).b == 255
+}
+
+// How red the ground is in `cell_d`, which is right behind her. Her gaze reddens it.
+fn warmth_behind(tab: BrowserTab, canvas: Str) -> Int {
+  color_on(tab, canvas, 5, Vector.middle_of(cell_d) + Vector { x: -0.2, y: 0.15 }).r
+}
+
+// How red the north hedge of `cell_c` is in the replay, where her gaze turns it from green to gold.
+fn warmth_of_hedge(tab: BrowserTab) -> Int {
+  color_on(tab, replay, 5, Vector.of_edge(cell_c.edge(:north)) + Vector { x: 0.05, y: 0.05 }).r
+}
+
+test "the map and the replay show her mirror's gaze and the Husk that it holds, while it's up" {
+  set_time_limit(5m)
+  var player = wait_by_a_lantern()
+  tab = player.tab
+  player.stand_until(7.2)
+  expect warmth_behind(tab, map) == 0 and tab.name_of(picture).ends_with("near, and unwatched.")
+  tab.press("q")
+  player.model.raise_mirror()
+  player.stand_until(9.1)
+  expect look_on(tab, map, cell_c) == :held and warmth_behind(tab, map) > 200
+  expect tab.name_of(picture).ends_with("A Husk is in sight.")
+  player.stand_until(9.5)
+  expect has_trace(tab, cell_c) and warmth_behind(tab, map) == 0
+
+  tab.press("escape")
+  tab.click("Give up and see the replay")
+  seek(tab, 9.35)
+  expect look_on(tab, replay, cell_c) == :loose
+  (ground, hedge) = (warmth_behind(tab, replay), warmth_of_hedge(tab))
+  seek(tab, 9.15)
+  expect look_on(tab, replay, cell_c) == :held
+  expect warmth_behind(tab, replay) > ground + 40 and warmth_of_hedge(tab) > hedge + 40
 }

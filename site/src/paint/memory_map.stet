@@ -17,7 +17,7 @@ pub fn draw(pen: Pen, size: Vector, state: Game) {
   (world, plan) = (state.field, state.field.maze.plan)
   chart.begin(pen, size, plan)
   for pose in world.scarecrows { chart.draw_gaze(pen, plan, pose, frost) }
-  chart.draw_gaze(pen, plan, world.player, flame)
+  for pose in world.her_views() { chart.draw_gaze(pen, plan, pose, flame) }
 
   for edge in grid.edges(plan.width) {
     if not plan.is_inner(edge) {

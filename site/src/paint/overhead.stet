@@ -30,7 +30,7 @@ pub fn draw(pen: Pen, size: Vector, recording: Film, seconds: F64) {
   chart.begin(pen, size, plan)
   draw_earth(pen, plan)
   for pose in frame.scarecrows { chart.draw_gaze(pen, plan, pose, frost) }
-  chart.draw_gaze(pen, plan, frame.player, flame)
+  for pose in frame.her_views() { chart.draw_gaze(pen, plan, pose, flame) }
 
   walked =
     recording.frames[recording.index_at(seconds - trail_seconds)..=recording.index_at(seconds)]
@@ -48,7 +48,7 @@ pub fn draw(pen: Pen, size: Vector, recording: Film, seconds: F64) {
 
 fn draw_husks(pen: Pen, frame: Frame) {
   if frame.haunt.husks.is_empty() { return }
-  watch = Watch(frame.plan.value, frame.scarecrows + [frame.player])
+  watch = Watch(frame.plan.value, frame.scarecrows + frame.her_views())
   for at, standing in frame.haunt.husks {
     husk_token.draw(pen, standing.cell, husk_token.look_of(standing, watch))
     if frame.haunt.catcher == at { husk_token.draw_ring(pen, standing.cell) }
@@ -93,7 +93,7 @@ fn draw_marks(pen: Pen, plan: Plan, marks: Map<Edge, F64>) {
 
 fn draw_hedges(pen: Pen, frame: Frame, marks: Map<Edge, F64>) {
   plan = frame.plan.value
-  in_view = field.edges_seen_by(plan, [frame.player])
+  in_view = field.edges_seen_by(plan, frame.her_views())
   frozen = field.edges_seen_by(plan, frame.scarecrows)
   for edge in grid.edges(plan.width).filter(it => plan.is_hedge(it)) {
     tint = if frozen.has(edge) {

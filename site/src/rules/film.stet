@@ -13,6 +13,7 @@ pub data Frame {
   seconds: F64,
   plan: Frozen<Plan>,
   player: Pose,
+  is_mirror_up: Bool,
   scarecrows: List<Pose>,
   lost_lanterns: List<Cell>,
   haunt: Haunt,
@@ -23,10 +24,13 @@ pub spec fn Frame.shows(self, state: Game) -> Bool {
   identical(@seconds, state.seconds)
     and identical(@plan.value, state.field.maze.plan)
     and identical(@player, state.field.player)
+    and @is_mirror_up == state.field.is_mirror_up
     and identical(@scarecrows, state.field.scarecrows)
     and @lost_lanterns == state.lost_lanterns
     and identical(@haunt, state.haunt)
 }
+
+pub fn Frame.her_views(self) -> List<Pose> { field.views_of(@player, @is_mirror_up) }
 
 pub data Move { seconds: F64, shift: Shift }
 
@@ -59,6 +63,7 @@ fn frame_of(state: Game, take layout: Frozen<Plan>, moves_made: Size) -> Frame {
     seconds: state.seconds,
     plan: layout,
     player: state.field.player,
+    is_mirror_up: state.field.is_mirror_up,
     scarecrows: state.field.scarecrows,
     lost_lanterns: state.lost_lanterns,
     haunt: state.haunt,
