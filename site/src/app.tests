@@ -35,6 +35,16 @@ test "a pause stops the clock and the keys, and forgets a key that was held" {
   expect tab.name_of(picture).starts_with("Row 7, column 4, facing north")
 }
 
+test "the pause dialog tells her about the mirror, and its key" {
+  tab = enter_maze()
+  tab.press("escape")
+  for lesson in ["Raise your mirror for two seconds", "misted for five"] {
+    expect tab.has_text(role(:dialog), lesson)
+  }
+
+  expect (tab.texts(css("dialog dt"))[3], tab.texts(css("dialog dd"))[3]) == ("Mirror", "Q")
+}
+
 test "a long press of Escape leaves the game paused" {
   tab = enter_maze()
   tab.key_down("escape")

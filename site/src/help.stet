@@ -26,6 +26,10 @@ pub view PauseDialog() {
       <li><b>"At a dead end, turn your back."</b> " It may be open when you look again."</li>
       <li><b>"Walk backward"</b> " to keep a good corridor where it is."</li>
       <li><b>"Post a scarecrow"</b> " to hold all that it faces, such as your way home."</li>
+      <li>
+        <b>"Raise your mirror"</b>
+        " for two seconds, to see what’s behind you and hold it still. It’s then misted for five."
+      </li>
       <li><b>"Follow the sparks"</b> " over the corn. They rise from the lost lanterns."</li>
       if session.is_haunted {
         <li>
