@@ -38,7 +38,10 @@ p { margin: 0 }
     text-align: center;
   }
 
-  .invitation { margin-inline: auto }
+  h1 { position: relative }
+
+  /* In a short window the words reach up over the corn and the scarecrow, so they bring their own shade. */
+  .invitation { margin-inline: auto; border-radius: 14px; background: #12112be0; box-shadow: 0 0 14px 14px #12112be0 }
   .lead { font-size: 1.15rem }
 }
 
