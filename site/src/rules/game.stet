@@ -80,6 +80,13 @@ pub type Game {
   claim every method except [post_scarecrow, pick_up_scarecrow] {
     identical(@field.scarecrows, old @field.scarecrows)
   }
+  // The mirror is up only within two seconds of when she last raised it, and stays up for 1.999.
+  claim if @field.is_mirror_up {
+    @mirror.raised_at is some(then) and not (@seconds - then >= 2.0)
+  }
+  claim if @mirror.raised_at is some(then) and @seconds - then <= 1.999 { @field.is_mirror_up }
+  // Nothing but her press raises it.
+  claim every method except [raise_mirror] { identical(@mirror, old @mirror) }
 
 pub proof fn no_lantern_is_shut_in(game: Game) {
   spec plan = game.field.maze.plan
@@ -90,6 +97,7 @@ pub proof fn no_lantern_is_shut_in(game: Game) {
 
 pub fn Game.new(width: Width, seed: Int, is_haunted: Bool = false) -> Game {
   claim result.lost_lanterns.size == lantern_count
+  claim result.mirror.raised_at is none
 
   var rng = random.new(seed)
   planted = planting.plant(width, edit rng)
@@ -131,8 +139,14 @@ pub fn Game.turn_around(edit self) {
   if @about_face_left == 0.0 { @about_face_left = pi }
 }
 
-// This does nothing while it's up or misted.
 pub fn Game.raise_mirror(edit self) {
+  // It rises just when it hasn't for seven seconds. Any other press does nothing, then or later.
+  claim if old @mirror.raised_at is some(then) and not (@seconds - then >= 7.0) {
+    identical(self, old self)
+  } else {
+    @field.is_mirror_up and identical(@mirror.raised_at, some(@seconds))
+  }
+
   if not @mirror.is_ready(@seconds) { return }
   @mirror = Mirror { raised_at: @seconds }
   @field.set_mirror(true)
