@@ -104,7 +104,7 @@ The proofs are about calls that return. They don't rule out a panic, and they'd 
 
 **The corn**
 
-- **Rule 1,** for every frame of a game (`Game.advance`), as you stand and face at the end of that frame. Seeing is defined by rays in whole numbers of any size (`can_see`), so the thinnest sliver counts. The two places that change are out of everyone's sight both before the change and after it.
+- **Rule 1,** for every frame of a game (`Game.advance`), as you stand and face at the end of that frame, and counting the mirror if it's then up. Seeing is defined by rays in whole numbers of any size (`can_see`), so the thinnest sliver counts. The two places that change are out of everyone's sight both before the change and after it.
 - **Rule 2,** for every frame too. Either the maze is as it was, or one hedge has gone, one has grown and the rest are as they were. Nothing but a frame changes a hedge.
 - **Rule 3,** for every `Maze` that can exist, so you and each lost lantern always have a walk to the gate. It's checked on every change, by a search that's proved to accept all the connected mazes and no others.
 - No hedge grows while you or a scarecrow is within 0.35 cells of any part of its place.
@@ -117,7 +117,13 @@ The proofs are about calls that return. They don't rule out a panic, and they'd 
 - A game is won only in the gate's cell, with no lantern lost. A frame that ends at the gate with none lost does win, unless you were caught in an earlier one. After a win or a catch, frames change nothing in the game. How near the gate that has to be is only tested.
 - A best time is replaced only by a quicker one under the same name. Which time is submitted, that each size has a name for haunted games and another for the rest, and saving it, are only tested.
 
-**The Husks** (haunt.stet). These would still hold if no Husk ever moved.
+**The mirror** (game.stet)
+
+- A game starts with it down and ready. A press raises it just when it hasn't risen for seven seconds, and any other press changes nothing. Nothing else raises it.
+- It's up only within two seconds of its last rising, and stays up for at least 1.999. So it's never up for more than two seconds in any seven. That's by the game's clock, which is read once a frame.
+- That the page shows it just while it's up, and draws only what it holds, is only tested.
+
+**The Husks** (haunt.stet). These would still hold if no Husk ever moved. A cell that your raised mirror sees into counts as one that you watch.
 
 - Only a frame changes a Husk. In it, each stays or takes one step through a gap, from an unwatched cell into an unwatched one. That goes by where you stand and face at the end of the frame, and by the hedges before the corn's move, which changes nothing that anyone sees.
 - A Husk catches you only from an unwatched cell, through a gap into yours. Neither it nor the corn moves in that frame, and you never both win and are caught.
@@ -126,7 +132,7 @@ The proofs are about calls that return. They don't rule out a panic, and they'd 
 
 **The replay's film** (film.stet and outing.stet)
 
-- Each of its frames has the time, maze, player, scarecrows, lanterns and Husks of the game at that moment. They're in order, and none is changed later.
+- Each of its frames has the time, maze, player, mirror, scarecrows, lanterns and Husks of the game at that moment. They're in order, and none is changed later.
 - It misses no change of the maze or step of a Husk, and is never 0.04 seconds behind the game.
 - After a win, a catch or `Outing.give_up`, its last frame is the game as it ended, and that's the frame for the film's last moment. Giving up changes nothing in the game, and adds no move. It's only tested that the page films this frame before it opens the replay, and plays as far as it.
 - Its moves are just the changes between its frames, at their true times. The number of moves at any time is that of the frame that's shown.
@@ -136,21 +142,22 @@ The proofs are about calls that return. They don't rule out a panic, and they'd 
 ## What's only tested
 
 - That the corn does move, and that it finds a move whenever there is one.
-- That a gaze is about 100° wide and points the way its owner faces, and that `can_see` means what it should. A separate ray caster checks that, and also that nothing hidden is held still.
-- That the picture is narrower than the view that holds hedges still, in any shape of window.
+- That a gaze is about 100° wide and points the way its owner faces, that the mirror's is about 66° and points behind you, and that `can_see` means what it should. A separate ray caster checks that, and also that nothing hidden is held still.
+- That the picture is narrower than the view that holds hedges still, in any shape of window, and that the mirror's is too.
+- That what you see in the mirror goes on your map, and that a game without it plays as before. Six games are compared, frame by frame, with how they went before there was one.
 - Planting, walking, measuring distances, where a scarecrow is posted, how far you can reach, and which of two is picked up.
 - That a game can be won. An autopilot that knows only what it has seen wins in every size, and plays whole games on the page.
-- That the Husks do wake, step and catch on time, and by the shortest walk, and the map's marks and the warning. A plain model checks those in games whose corn moves, and the ray caster checks which cells are watched.
+- That the Husks do wake, step and catch on time, and by the shortest walk, and the map's marks and the warning. A plain model checks those in games whose corn moves, with the mirror and without, and the ray caster checks which cells are watched.
 - That a haunted game can be won. A player who posts scarecrows at the Husks, and knows only what she sees and hears, wins three chosen mazes of each size within two minutes. Without the scarecrows she doesn't.
-- All that the page shows: its controls, pause, figures and best times, how it fits the window, and pixels of the picture, the gate and its padlock, the Husks, the red edges, the map and the replay. Every caption is tried in the tightest windows of each layout, with a mouse and by touch, but only in the fonts that the test's browser has.
+- All that the page shows: its controls, pause, figures and best times, how it fits the window, and pixels of the picture, the gate and its padlock, the Husks, the mirror, the red edges, the map and the replay. The mirror and every caption are tried in the tightest windows of each layout, with a mouse and by touch, but only in the fonts that the test's browser has.
 - The sound's direction, the Husks' steps, the heartbeat and the switch. test/listen.py records the built page's sound, and checks it sample by sample.
 
-Nobody has listened to the sound. The frame rate has only been measured without a GPU. The picture drops its resolution while frames are slow.
+That the title is easy to read has only been checked by eye. Nobody has listened to the sound. The frame rate has only been measured without a GPU. The picture drops its resolution while frames are slow.
 
 ## The code
 
-- site/src/rules has the rules and their claims, and no vars or views. Start with field.stet, where the three rules meet. The Husks' are in haunt.stet, husk.stet and watch.stet. The page plays through outing.stet, which keeps a game and its film together.
-- site/src/paint draws the first-person picture (scene.stet), the map and the replay.
+- site/src/rules has the rules and their claims, and no vars or views. Start with field.stet, where the three rules meet. The Husks' are in haunt.stet, husk.stet and watch.stet, and the mirror's times in mirror.stet. The page plays through outing.stet, which keeps a game and its film together.
+- site/src/paint draws the first-person picture and the mirror's (scene.stet), the map and the replay.
 - The rest of site/src is the page. current.stet holds its game, session.stet the rest of its state, and app.stet its screens.
 
-It uses Stet's look, icons, dialog, toasts and shortcuts. The toasts are restyled as captions. The walking keys are handled by hand, since shortcuts hears presses and not held keys. The lantern's, the scarecrow's and the Husk's icons are drawn by hand, to match the game's own.
+It uses Stet's look, icons, dialog, toasts and shortcuts. The toasts are restyled as captions. The walking keys are handled by hand, since shortcuts hears presses and not held keys. The lantern's, the scarecrow's, the mirror's and the Husk's icons are drawn by hand, to match the game's own.

@@ -1,5 +1,5 @@
-// The first-person picture. It draws only the edges that `look` reports, which are the ones that
-// the rules hold still, so it has no way to show a hedge changing.
+// The first-person picture, and the mirror's. Each draws only the edges that `look` reports, which
+// are the ones that the rules hold still, so it has no way to show a hedge changing.
 import browser
 
 import ../rules/field { Field }

@@ -19,7 +19,7 @@ const mirror_half_view = 0.575
 // She can pick up a scarecrow that's within this many cells.
 const arms_reach = 0.85
 
-// A heading is in radians, clockwise from north.
+// A heading is in radians, clockwise from north. One that's in the mirror has a narrower gaze.
 pub data Pose { at: Point, heading: F64, is_in_mirror: Bool = false }
 
 pub fn Pose.gaze(self) -> Gaze {
