@@ -100,44 +100,52 @@ Two cases follow from the rules that always hold:
 
 ## What's proved
 
-The proofs are about calls that return. They don't rule out a panic, and they'd still hold if the corn never moved, or you couldn't.
+A game is played in frames, one for each picture that's drawn. In the rules below, what you see is what you see at the end of a frame, with your eyes or in your raised mirror.
 
-**The corn**
+The proofs share these gaps:
 
-- **Rule 1,** for every frame of a game (`Game.advance`), as you stand and face at the end of that frame, and counting the mirror if it's then up. Seeing is defined by rays in whole numbers of any size (`can_see`), so the thinnest sliver counts. The two places that change are out of everyone's sight both before the change and after it.
-- **Rule 2,** for every frame too. Either the maze is as it was, or one hedge has gone, one has grown and the rest are as they were. Nothing but a frame changes a hedge.
-- **Rule 3,** for every `Maze` that can exist, so you and each lost lantern always have a walk to the gate. It's checked on every change, by a search that's proved to accept all the connected mazes and no others.
+- They're about the game's rules, and not the page. That each key and button does the right thing, and that the pictures show the game as it is, are only tested.
+- Their seconds are those of the game's clock, which moves on once a frame. That it keeps time is only tested, and it runs slow below ten frames a second.
+- They don't rule out a crash, and they'd still hold if the corn, the Husks or you never moved.
+
+**The corn** (field.stet, maze.stet and game.stet)
+
+- **Rule 1.** No hedge appears or vanishes where you or a scarecrow can see, either before the change or after it. The thinnest sliver counts as seen. How wide a gaze is, and which way it points, are only tested.
+- **Rule 2.** In a frame, either the maze stays as it was, or just one hedge goes and one grows. Nothing but a frame changes a hedge.
+- **Rule 3.** Every cell always has a walk to the gate, so neither you nor a lost lantern is ever shut in. That's checked on every change, by a search that's proved to accept all the connected mazes and no others.
 - No hedge grows while you or a scarecrow is within 0.35 cells of any part of its place.
 
-**You, the scarecrows and the lanterns**
+**You, the scarecrows and the lanterns** (game.stet)
 
-- No frame takes you through a hedge. That's checked on every step.
-- At most two scarecrows are posted. Each faces the way that you did, and neither moves nor turns until it's picked up. A pick-up takes just one, and never if the straight line to it touches a hedge. You can always post one that you carry, and pick up one that's near and in the clear.
+- You never walk through a hedge. That's checked on every step.
+- At most two scarecrows are posted, and you can always post one that you carry. It faces the way that you did, and neither moves nor turns until it's picked up.
+- You can pick up a scarecrow just when it's within reach, with no hedge on the straight line to it. You take one at a time.
 - A game starts with three lanterns lost. One is found just when a frame ends with you in its cell and within half a cell of it, and it's never lost again.
-- A game is won only in the gate's cell, with no lantern lost. A frame that ends at the gate with none lost does win, unless you were caught in an earlier one. After a win or a catch, frames change nothing in the game. How near the gate that has to be is only tested.
-- A best time is replaced only by a quicker one under the same name. Which time is submitted, that each size has a name for haunted games and another for the rest, and saving it, are only tested.
+- You win only in the gate's cell, with all three lanterns. Reaching the gate with all three does win, unless you've already been caught. How close you have to get is only tested.
+- After a win or a catch, later frames change nothing.
+- A best time is replaced only by a quicker one (records.stet). That your own time is the one that's compared, with the best for the same size and kind of game, and that it's saved, are only tested.
 
 **The mirror** (game.stet)
 
-- A game starts with it down and ready. A press raises it just when it hasn't risen for seven seconds, and any other press changes nothing. Nothing else raises it.
-- It's up only within two seconds of its last rising, and stays up for at least 1.999. So it's never up for more than two seconds in any seven. That's by the game's clock, which is read once a frame.
-- That the page shows it just while it's up, and draws only what it holds, is only tested.
+- A game starts with it down and ready. A press raises it unless it rose in the last seven seconds, and then the press changes nothing. It never rises by itself.
+- It stays up for two seconds, to within a thousandth, and never longer. So it's never up for more than two seconds in any seven.
 
-**The Husks** (haunt.stet). These would still hold if no Husk ever moved. A cell that your raised mirror sees into counts as one that you watch.
+**The Husks** (haunt.stet)
 
-- Only a frame changes a Husk. In it, each stays or takes one step through a gap, from an unwatched cell into an unwatched one. That goes by where you stand and face at the end of the frame, and by the hedges before the corn's move, which changes nothing that anyone sees.
-- A Husk catches you only from an unwatched cell, through a gap into yours. Neither it nor the corn moves in that frame, and you never both win and are caught.
+- In a frame, a Husk stays where it is, or takes one step through a gap, from an unwatched cell into an unwatched one. Nothing but a frame changes a Husk.
+- A Husk catches you only from an unwatched cell that has a gap into yours. Neither it nor the corn moves in that frame, and you never both win and are caught.
 - No two share a cell, and none changes its posture while you watch its cell.
-- None wakes before its lantern is found. None steps or catches unless it's awake, and its own timer has run for 0.699 seconds. When that timer starts is only tested.
+- The first sleeps at least until you've found one lantern, the second until two, and the third until three. That each wakes two seconds later is only tested.
+- None steps or catches unless it's awake and has waited 0.7 seconds, to within a thousandth. That the wait starts afresh when it wakes, steps or is watched is only tested.
 
-**The replay's film** (film.stet and outing.stet)
+**The replay** (film.stet and outing.stet)
 
-- Each of its frames has the time, maze, player, mirror, scarecrows, lanterns and Husks of the game at that moment. They're in order, and none is changed later.
+- It's a series of true snapshots of the game: its time, hedges, lanterns, scarecrows and Husks, and you and your mirror. They're in order, and none is changed later.
 - It misses no change of the maze or step of a Husk, and is never 0.04 seconds behind the game.
-- After a win, a catch or `Outing.give_up`, its last frame is the game as it ended, and that's the frame for the film's last moment. Giving up changes nothing in the game, and adds no move. It's only tested that the page films this frame before it opens the replay, and plays as far as it.
-- Its moves are just the changes between its frames, at their true times. The number of moves at any time is that of the frame that's shown.
+- Whether you won, were caught or gave up, its last snapshot is the game as it ended. Giving up changes nothing in the game. That the page takes that snapshot when you give up, and plays as far as it, is only tested.
+- The corn's moves that it lists are just those that happened, at their true times. Its count of them always matches the snapshot for that moment.
 
-**The page's handlers.** The compiler checks that no handler or task shifts a hedge or moves a Husk except by a filmed frame of the game, that only the first-person canvas plays frames, and that only the title and the replay start a game (app.stet). Only current.stet can put one game in place of another, and all that it does is pass calls on. That file is only tested, since the prover can't read a var that holds a `Maze`.
+**The page can't get round the rules** (app.stet). The compiler checks that the page moves a hedge or a Husk only by playing a frame, which the replay records. Only the first-person picture plays frames, and only the title and the replay start a game. The one gap is current.stet, which holds the game and could put another in its place. It just passes calls on, and is only tested.
 
 ## What's only tested
 
