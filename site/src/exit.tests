@@ -1,20 +1,42 @@
 import test_tabs { BoundingBox, BrowserTab, css, wait }
 
-import ./pilot { enter_haunted }
+import ./pilot { Pilot, enter_haunted, enter_patch }
+import ./rules/autopilot
+import ./rules/game { Game, Steering }
 
 with test_tabs
 
 const replay = css(".replay")
 
+type Ending = caught | won
+
+// Plays on the page until the next frame will end the game, and returns the steering for that
+// frame.
+fn play_to_the_brink(ending: Ending) -> (Pilot, Steering) {
+  var player = match ending {
+    :caught => enter_haunted(21, has_touch: true)
+    :won => Pilot { tab: enter_patch(4, has_touch: true), model: Game(5, 4) }
+  }
+
+  // A small picture is quicker to play in.
+  player.tab.resize(100, 100)
+  loop {
+    is_waiting = ending == :caught and player.model.lanterns_found() > 0
+    steering = if is_waiting { Steering {} } else { autopilot.steer(player.model) }
+    var next = copy player.model
+    _ = next.advance(steering, game.longest_frame)
+    if next.is_over() { return (player, steering) }
+    _ = player.play_frame(steering)
+  }
+}
+
 // Returns as she's caught, with the places that the three action buttons had just before.
 fn get_caught(width: Int, height: Int) -> (BrowserTab, List<BoundingBox>) {
-  var player = enter_haunted(21, has_touch: true)
-  player.find_a_lantern()
-  player.stand_until(8.4)
+  var (player, steering) = play_to_the_brink(:caught)
   tab = player.tab
   tab.resize(width, height)
   places = ["Turn around", "Mirror", "Post scarecrow"].map(label => tab.bounding_box(label))
-  player.stand_until(8.5)
+  _ = player.play_frame(steering)
   (tab, places)
 }
 
@@ -60,4 +82,85 @@ test "one tap starts again 1.5 seconds after a catch, and she needn't wait after
   wait(500ms)
   tab.tap("New maze")
   expect tab.is_visible("Enter the maze")
+}
+
+type Way = finger | mouse | space | enter
+
+fn go_down(tab: BrowserTab, way: Way, target: Str, x: F64 = 10.0, y: F64 = 10.0) {
+  match way {
+    :finger => tab.finger_down(target, x, y)
+    :mouse => {
+      tab.point_at(target, x, y)
+      tab.pointer_down()
+    }
+    :space | :enter => {
+      tab.focus(target)
+      tab.key_down(way.name)
+    }
+  }
+}
+
+fn come_up(tab: BrowserTab, way: Way) {
+  match way {
+    :finger => tab.finger_up()
+    :mouse => tab.pointer_up()
+    :space | :enter => tab.key_up(way.name)
+  }
+}
+
+fn hold_on(tab: BrowserTab, way: Way, time: Duration) {
+  wait(time)
+  if way is :space | :enter { tab.key_repeat(way.name) }
+  come_up(tab, way)
+}
+
+// This has all of the replay's buttons, so one that's added later is tried too.
+fn every_button(tab: BrowserTab) -> List<Text> {
+  tab.texts(css(".replay button")).filter(it => not it.is_empty())
+}
+
+test "no press that goes down in the second after the end leaves the replay, and the next one does" {
+  set_time_limit(10m)
+  (ending, way, exit) = each(
+    (Ending.caught, Way.finger, "New maze"),
+    (Ending.caught, Way.mouse, "Same maze again"),
+    (Ending.caught, Way.space, "New maze"),
+    (Ending.caught, Way.enter, "Same maze again"),
+    (Ending.won, Way.finger, "Same maze again"),
+  )
+  var (player, steering) = play_to_the_brink(ending)
+  _ = player.play_frame(steering)
+  tab = player.tab
+  tab.resize(720, 480)
+  for delay in [0ms, 600ms, 390ms] {
+    wait(delay)
+    for button in every_button(tab) {
+      go_down(tab, way, button)
+      come_up(tab, way)
+      expect tab.is_visible(replay)
+    }
+  }
+
+  go_down(tab, way, exit)
+  hold_on(tab, way, 20ms)
+  expect tab.is_visible(replay)
+
+  go_down(tab, way, exit)
+  come_up(tab, way)
+  expect tab.is_visible(if exit == "New maze" { "Enter the maze" } else { "Find 3 lanterns" })
+}
+
+test "nor does a press that went down before the end, however long it's held" {
+  set_time_limit(10m)
+  way = Way.all[each(0..Way.all.size)]
+  var (player, steering) = play_to_the_brink(:caught)
+  tab = player.tab
+  tab.resize(412, 915)
+  place = tab.bounding_box("Post scarecrow")
+  go_down(tab, way, "Post scarecrow", place.width / 2.0, place.height / 2.0)
+  _ = player.play_frame(steering)
+  expect tab.bounding_box("New maze").overlaps(place)
+  tab.focus("New maze")
+  hold_on(tab, way, 1200ms)
+  expect tab.is_visible(replay)
 }
