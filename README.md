@@ -37,6 +37,7 @@ A scarecrow is posted up to 0.7 cells ahead, and can be picked up from 0.85 cell
 - A time after "Same maze again" counts as a best. Learning a maze is fair play.
 - Switching the sound off silences the game within a tenth of a second, even if it's done in another tab. A sound that was playing or due doesn't come back, and once it's on again, new ones are as loud as ever.
 - M switches the sound on every screen, and in the pause dialog. Each has a Sound button that shows whether it's on.
+- After a win or a catch, "New maze" and "Same maze again" ignore any tap, click or key that went down before it or in the next second, however long it's held. After giving up there's no wait.
 - A replay ends just where its game did, whether you won, gave up or were caught, even if you posted or picked up a scarecrow in the last instant. Giving up takes no time, and moves no hedge.
 - A caption shows whole, and covers no button, nor the lanterns and clock, nor the map, in any window from 320 by 568 or 568 by 320 upward.
 - The gate is chained and padlocked until you have all three lanterns, and you can see that when you stand against it.

@@ -19,6 +19,9 @@
 body { background: var(--night) }
 main { color: var(--cream) }
 
+/* A late drag to walk backward mustn't pull the page down to reload it, and lose the replay. */
+:root:has(.replay) { overscroll-behavior: none }
+
 .first-person { position: fixed; inset: 0; width: 100%; height: 100% }
 
 .glass { border: 1px solid var(--rim); border-radius: 14px; background: #12112bd9; color: var(--cream) }

@@ -3,6 +3,7 @@ import widgets/toasts
 
 import ./commands
 import ./controls { DragArea }
+import ./exit { Exit }
 import ./first_person { FirstPerson }
 import ./help { PauseDialog }
 import ./hud { Hud }
@@ -25,7 +26,10 @@ claim never uses session.advance except [FirstPerson]
 
 // A new game starts only from the two screens on which she isn't in the maze.
 claim never uses Game.new except [session.start]
-claim never uses session.start except [Title, Replay]
+claim never uses session.start except [Title, Exit]
+
+// So she leaves a replay only by an Exit, which ignores a press that was meant for the game.
+claim never uses session.leave except [Exit]
 
 fn press_key(event: KeyEvent) {
   if session.phase == :walking { controls.hold_key(event) }

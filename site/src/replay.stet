@@ -4,6 +4,7 @@ import icons { Icon }
 
 import ./commands { SoundButton }
 import ./current
+import ./exit { Exit }
 import ./glyphs { HuskGlyph }
 import ./paint/overhead
 import ./playback
@@ -32,8 +33,8 @@ pub view Replay() {
       <Transport/>
       <Legend/>
       <div class="again">
-        <button class="primary" on.click={session.leave()}>"New maze"</button>
-        <button class="glass" on.click={session.start()}>"Same maze again"</button>
+        <Exit to={:title} class="primary"/>
+        <Exit to={:same_maze} class="glass"/>
       </div>
     </div>
   </section>

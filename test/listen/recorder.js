@@ -38,6 +38,7 @@ class Session {
     }
 
     page.performance.now = now
+    Object.defineProperty(page.Event.prototype, "timeStamp", { get: now })
     page.setTimeout = (run, ms = 0) => {
       this.timers.set(++this.lastTimer, { run, due: now() + ms })
       return this.lastTimer
