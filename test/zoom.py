@@ -1,5 +1,6 @@
 #!/usr/bin/env python3
 # A page test's zoom ends when its fingers lift, so this pinches the built site.
+import itertools
 import sys
 
 sys.dont_write_bytecode = True
@@ -68,6 +69,50 @@ def after_a_zoom_she_gets_the_whole_game_back(browser, screen, is_phone):
         walk_and_raise_the_mirror(tab)
 
 
+# This zoom stands for any that the page didn't see coming, such as a trackpad's.
+def zoom_in(tab):
+    tab.call("Emulation.setPageScaleFactor", pageScaleFactor=1.1)
+    assert zoom(tab) > 1, "it doesn't zoom"
+
+
+def she_can_undo_a_zoom_that_comes_while_she_walks(browser):
+    with Tab(browser, 390, 844, is_phone=False) as tab:
+        tab.click(".sizes button", ".enter")
+        zoom_in(tab)
+        pinch(tab, 320, 40)
+        assert tab.run(is_all_on_screen), "part of the game is off the screen"
+
+
+def two_fingers_on_the_game_never_zoom_it_or_stop_her(browser, is_phone, is_zoomed):
+    with Tab(browser, 390, 844, is_phone=is_phone) as tab:
+        tab.click(".sizes button", ".enter")
+        if is_zoomed:
+            zoom_in(tab)
+
+        # While it's zoomed, the places are those still on the screen, and two on the picture are a pinch.
+        scale = zoom(tab)
+        labels = tab.run("all('.hud button').map(it => it.ariaLabel).filter(it => it != 'Pause')")
+        places = {"picture": (200, 400)} | {label: middle_of(tab, label) for label in labels}
+        if is_zoomed:
+            places = {"picture": (200, 400), "Sound": places["Sound"]}
+        else:
+            places["sky"] = (60, 250)
+
+        for first, second in itertools.permutations(places, 2):
+            (x, y), (other_x, other_y) = places[first], places[second]
+            tab.touch(thumb=(x, y))
+            tab.touch(finger=(other_x, other_y))
+            for apart in [0.3, 0.6]:
+                tab.touch(thumb=(x + (x - other_x) * apart, y + (y - other_y) * apart))
+            is_steering = tab.run("drawn().then(() => all('.stick').length == 1)")
+            tab.lift("thumb", "finger")
+            assert zoom(tab) == scale, f"fingers on {first} and {second} zoom it"
+            assert is_steering or first != "picture", f"a finger on {second} stops her"
+
+
+# A laptop's touch screen takes no notice of the page's viewport tag, and nor may a phone's.
 run_tests(
-    (after_a_zoom_she_gets_the_whole_game_back, [(screen, True) for screen in screens]),
+    (after_a_zoom_she_gets_the_whole_game_back, itertools.product(screens, [True, False])),
+    (she_can_undo_a_zoom_that_comes_while_she_walks, [()]),
+    (two_fingers_on_the_game_never_zoom_it_or_stop_her, [(True, False), (False, False), (False, True)]),
 )
