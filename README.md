@@ -39,6 +39,7 @@ A scarecrow is posted up to 0.7 cells ahead, and can be picked up from 0.85 cell
 - M switches the sound on every screen, and in the pause dialog. Each has a Sound button that shows whether it's on.
 - After a win or a catch, "New maze" and "Same maze again" ignore any tap, click or key that went down before it or in the next second, however long it's held. After giving up there's no wait.
 - A replay ends just where its game did, whether you won, gave up or were caught, even if you posted or picked up a scarecrow in the last instant. Giving up takes no time, and moves no hedge.
+- You can zoom the title, the pause dialog and the replay. A phone undoes that as soon as you walk again, and where a browser won't, pinching the picture does. Steering with one finger and tapping with another never zooms or stops you.
 - A caption shows whole, and covers no button, nor the lanterns and clock, nor the map, in any window from 320 by 568 or 568 by 320 upward.
 - The gate is chained and padlocked until you have all three lanterns, and you can see that when you stand against it.
 

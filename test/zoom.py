@@ -28,14 +28,15 @@ def pinch(tab, start, end):
     x, y = tab.width / 2, tab.height * 0.4
     for step in range(7):
         apart = start + (end - start) * step / 6
-        tab.touch(thumb=(x - apart / 2, y), finger=(x + apart / 2, y))
+        scale = zoom(tab)
+        tab.touch(thumb=((x - apart / 2) / scale, y / scale), finger=((x + apart / 2) / scale, y / scale))
     tab.lift("thumb", "finger")
 
 
 def middle_of(tab, label):
     return tab.run(f"""{{
       const [box, seen] = [one('[aria-label="{label}"]').getBoundingClientRect(), visualViewport]
-      ;[(box.x + box.width / 2 - seen.offsetLeft) * seen.scale, (box.y + box.height / 2 - seen.offsetTop) * seen.scale]
+      ;[box.x + box.width / 2 - seen.offsetLeft, box.y + box.height / 2 - seen.offsetTop]
     }}""")
 
 
@@ -63,7 +64,7 @@ def after_a_zoom_she_gets_the_whole_game_back(browser, screen, is_phone):
         pinch(tab, 80, 240)
         assert zoom(tab) > 1.5, "it doesn't zoom"
         tab.click(way_back)
-        if zoom(tab) > 1:
+        if not is_phone:
             pinch(tab, 320, 40)
         assert tab.run(is_all_on_screen), "part of the game is off the screen"
         walk_and_raise_the_mirror(tab)
@@ -110,9 +111,24 @@ def two_fingers_on_the_game_never_zoom_it_or_stop_her(browser, is_phone, is_zoom
             assert is_steering or first != "picture", f"a finger on {second} stops her"
 
 
+def while_it_is_zoomed_she_can_still_steer_and_tap_the_picture(browser):
+    with Tab(browser, 390, 844, is_phone=False) as tab:
+        tab.click(".sizes button", ".enter")
+        zoom_in(tab)
+        scale = zoom(tab)
+        tab.touch(thumb=(100, 500))
+        tab.touch(thumb=(100, 420))
+        tab.touch(finger=(300, 600))
+        tab.touch(thumb=(100, 300))
+        tab.lift("finger")
+        tab.play(8)
+        assert place(tab).startswith("Row 4, column 3") and zoom(tab) == scale, "she has stopped, or it zoomed"
+
+
 # A laptop's touch screen takes no notice of the page's viewport tag, and nor may a phone's.
 run_tests(
     (after_a_zoom_she_gets_the_whole_game_back, itertools.product(screens, [True, False])),
     (she_can_undo_a_zoom_that_comes_while_she_walks, [()]),
+    (while_it_is_zoomed_she_can_still_steer_and_tap_the_picture, [()]),
     (two_fingers_on_the_game_never_zoom_it_or_stop_her, [(True, False), (False, False), (False, True)]),
 )

@@ -37,6 +37,10 @@ fn press_key(event: KeyEvent) {
 }
 
 view Page() {
+  // On a phone, this undoes any zoom from another screen.
+  if session.phase == :walking {
+    <meta name="viewport" content="width=device-width, initial-scale=1, maximum-scale=1"/>
+  }
   <main
     class="dark"
     class.walking={session.phase == :walking}

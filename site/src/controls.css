@@ -1,6 +1,9 @@
 .drag-area { position: absolute; inset: 0; overflow: hidden; touch-action: none; cursor: grab }
 .drag-area:active { cursor: grabbing }
 
+/* Not every browser lets the page undo a zoom, so she can pinch the picture until it's gone. */
+.drag-area.zoomed { touch-action: pinch-zoom }
+
 .stick {
   position: absolute;
   display: grid;

@@ -1,4 +1,6 @@
 // Turns held keys, and a dragged finger or mouse, into steering.
+import browser
+
 import ./rules/game { Steering }
 import ./rules/vector { Vector }
 
@@ -64,10 +66,24 @@ fn release_stick(event: PointerEvent) {
   if @stick?.pointer == event.id { @stick = none }
 }
 
-// Covers the picture, and shows the joystick during a drag.
+// Covers the picture, and shows the joystick during a drag. A finger that lands while she's already
+// steering isn't half of a pinch.
 pub view DragArea() {
+  var is_zoomed = false
+
+  // This compares widths, since the scale is below 1 on a phone that asks for a desktop's page.
+  task follow_zoom {
+    seen = window.visual_viewport else return
+    loop {
+      @is_zoomed = seen.width < F64(document.document_element.client_width) - 1.0
+      _ = await seen.next_resize()
+    }
+  }
+
   <div
     class="drag-area"
+    class.zoomed={@is_zoomed}
+    on.touchstart={if steering() != Steering {} { event.prevent_default() }}
     on.pointerdown={grab_stick(event)}
     on.pointermove={tilt_stick(event)}
     on.pointerup={release_stick(event)}

@@ -114,7 +114,7 @@ class Tab:
     def play(self, frames):
         self.run(f"play({frames})")
 
-    # Each keyword puts that finger down at a point of the screen, or moves it there.
+    # Each keyword puts that finger down at a point, or moves it there. A zoom enlarges these pixels too.
     def touch(self, **fingers):
         kind = "touchMove" if fingers.keys() <= self.fingers.keys() else "touchStart"
         self.fingers |= {name: {"id": ["thumb", "finger"].index(name), "x": x, "y": y} for name, (x, y) in fingers.items()}
