@@ -34,6 +34,9 @@ class Browser:
         self.profile = tempfile.TemporaryDirectory(ignore_cleanup_errors=True)
         flags = ["--headless", "--remote-debugging-pipe", f"--user-data-dir={self.profile.name}"]
         flags += ["--no-sandbox"] * (os.getuid() == 0)
+
+        # A tab with no touch screen has a mouse, which a headless browser otherwise lacks.
+        flags += ["--blink-settings=primaryHoverType=2,availableHoverTypes=2,primaryPointerType=4,availablePointerTypes=4"]
         self.process = subprocess.Popen(
             ["sh", "-c", 'exec "$@" 3<&0 4>&1 >/dev/null 2>&1', "sh", find_chromium(), *flags],
             stdin=subprocess.PIPE,
@@ -75,11 +78,13 @@ class Tab:
         target = browser.call("Target.createTarget", url="about:blank", browserContextId=self.context)
         self.session = browser.call("Target.attachToTarget", flatten=True, **target)["sessionId"]
         self.call("Page.enable")
-        self.call("Page.addScriptToEvaluateOnNewDocument", source=(Path(__file__).parent / "rig.js").read_text())
+        for script in ["rig.js", "faults.js"]:
+            self.call("Page.addScriptToEvaluateOnNewDocument", source=(Path(__file__).parent / script).read_text())
         self.call("Emulation.setTouchEmulationEnabled", enabled=has_touch, maxTouchPoints=5)
         self.resize(width, height)
         self.call("Page.navigate", url=f"http://127.0.0.1:{browser.server.server_port}/?maze=21")
         self.wait_for("document.querySelector('.enter')")
+        assert self.run("matchMedia('(hover: none) and (pointer: coarse)').matches") == has_touch
 
     def __enter__(self):
         return self
@@ -106,6 +111,14 @@ class Tab:
         self.width, self.height = width, height
         self.call("Emulation.setDeviceMetricsOverride", width=width, height=height, deviceScaleFactor=1, mobile=self.is_phone)
 
+    # This is the browser's own setting of size, and the page gets the family whichever it asks for.
+    def set_font(self, family, size):
+        self.call("Page.setFontSizes", fontSizes={"standard": size})
+        for name, face in [("--font-sans", f"{family} Sans"), ("--font-heading", f"{family} Serif")]:
+            assert self.run(f"hasFont({face!r})"), f"this machine hasn't got {face}"
+            self.run(f"document.documentElement.style.setProperty({name!r}, {face!r})")
+        self.wait_for(f"getComputedStyle(document.documentElement).fontSize == '{size}px'")
+
     def click(self, *selectors):
         for selector in selectors:
             self.run(f"click({selector!r})")
@@ -113,6 +126,13 @@ class Tab:
     # Each frame is a tenth of a second.
     def play(self, frames):
         self.run(f"play({frames})")
+
+    def key(self, kind, code, key):
+        self.call("Input.dispatchKeyEvent", type=kind, code=code, key=key)
+
+    def press(self, code, key):
+        self.key("keyDown", code, key)
+        self.key("keyUp", code, key)
 
     # Each keyword puts that finger down at a point, or moves it there. A zoom enlarges these pixels too.
     def touch(self, **fingers):

@@ -30,6 +30,7 @@
   window.drawn = () => new Promise(done => nextPicture(() => nextPicture(done)))
   window.one = selector => document.querySelector(selector)
   window.all = selector => [...document.querySelectorAll(selector)].filter(it => it.checkVisibility())
+  window.hasFont = name => new FontFace("wanted", `local("${name}")`).load().then(() => true, () => false)
 
   window.click = async selector => {
     one(selector).click()

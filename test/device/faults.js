@@ -1,0 +1,55 @@
+// Each of the page's checks returns a list of what's wrong with how it fits the window.
+{
+  // Boxes may be out by a rounding.
+  const slack = 0.1
+
+  const nameOf = it => it.ariaLabel ?? (it.classList[0] || it.textContent)
+  const boxOf = it => it.getBoundingClientRect()
+  const windowBox = () => new DOMRect(0, 0, innerWidth, innerHeight)
+
+  const overlaps = (one, other) =>
+    Math.min(one.right, other.right) - Math.max(one.left, other.left) > slack &&
+    Math.min(one.bottom, other.bottom) - Math.max(one.top, other.top) > slack
+
+  const holds = (outer, inner) =>
+    inner.left > outer.left - slack && inner.right < outer.right + slack &&
+    inner.top > outer.top - slack && inner.bottom < outer.bottom + slack
+
+  // The boxes of an element's pictures and lines of text, which may spill out of its own.
+  function contentsOf(element) {
+    const boxes = [...element.querySelectorAll("svg, canvas")].map(boxOf)
+    const texts = document.createTreeWalker(element, NodeFilter.SHOW_TEXT)
+    while (texts.nextNode()) {
+      const range = new Range()
+      range.selectNode(texts.currentNode)
+      boxes.push(...range.getClientRects())
+    }
+
+    return boxes.filter(box => box.width > 0)
+  }
+
+  // Each part has to be within the bounds, hold all that's in it, and overlap no other.
+  function faultsAmong(parts, bounds) {
+    return parts.flatMap((part, at) => [
+      !holds(bounds, boxOf(part)) && `${nameOf(part)} is cut off`,
+      !contentsOf(part).every(box => holds(boxOf(part), box)) && `${nameOf(part)} spills over`,
+      ...parts.slice(0, at).map(other => overlaps(boxOf(part), boxOf(other)) && `${nameOf(part)} overlaps ${nameOf(other)}`),
+    ])
+  }
+
+  function found(list) {
+    for (const animation of document.getAnimations()) animation.finish()
+    return list().filter(Boolean)
+  }
+
+  window.faultsInTheGame = () => found(() => {
+    const parts = all(".hud .glass, .looking-glass, .toast")
+    const middleQuarter = new DOMRect(innerWidth * 0.375, innerHeight * 0.375, innerWidth / 4, innerHeight / 4)
+    return [
+      parts.length !== 10 && "a part is missing",
+      ...faultsAmong(parts, windowBox()),
+      boxOf(one(".looking-glass canvas")).width < 140 && "the glass is too narrow",
+      overlaps(boxOf(one(".looking-glass")), middleQuarter) && "the mirror hides the center",
+    ]
+  })
+}
