@@ -1,13 +1,47 @@
 #!/usr/bin/env python3
 # A page test can't change the browser's fonts, so this checks how the built site fits in each.
 import itertools
+import random
+import re
 import sys
+from pathlib import Path
 
 sys.dont_write_bytecode = True
 from device.chromium import Tab, run_tests
 
 families = ["Liberation", "DejaVu"]
 mouse_and_touch = [False, True]
+
+# Each side of each length at which the layout changes, and the least that a window may have.
+widths = [320, 568, 640, 641, 720, 721, 760, 761, 800, 801, 1000, 1001, 1500, 1501]
+heights = [320, 440, 441, 568, 640, 1040]
+
+
+def is_allowed(window):
+    return min(window) >= 320 and max(window) >= 568
+
+
+# The corners of every layout at the least and greatest font size, and then windows drawn at each size.
+def settings(seed):
+    draw = random.Random(seed)
+    for size in range(16, 25):
+        corners = itertools.product(widths, heights) if size in [16, 24] else []
+        drawn = [tuple(round(320 * 6 ** draw.random()) for _ in "xy") for _ in range(10)]
+        yield size, filter(is_allowed, [*corners, *drawn])
+
+
+def check_everywhere(tab, family, settings, script):
+    faults = []
+    for size, windows in settings:
+        tab.set_font(family, size)
+        for window in windows:
+            tab.resize(*window)
+            faults += [f"{size} at {window}: {it}" for it in tab.run(script)]
+    assert not faults, "\n  ".join([f"{len(faults)} faults", *faults[:20]])
+
+
+def texts_in(file, pattern):
+    return re.findall(pattern, Path("site/src", file).read_text(encoding="utf-8"))
 
 
 # Each letter is a frame's key, where q is w with a. The route is the autopilot's, to a lantern.
@@ -27,14 +61,21 @@ def raise_the_mirror_as_a_husk_wakes(tab):
 def the_first_waking_and_the_mirror_cover_nothing(browser, family, has_touch):
     with Tab(browser, 568, 320, has_touch, is_phone=False) as tab:
         raise_the_mirror_as_a_husk_wakes(tab)
-        faults = []
-        for size, window in itertools.product([16, 20, 24], [(568, 320), (844, 390), (320, 568), (1024, 768)]):
-            tab.set_font(family, size)
-            tab.resize(*window)
-            faults += [f"{size} at {window}: {it}" for it in tab.run("faultsInTheGame()")]
-        assert not faults, "\n  ".join(["", *faults])
+        windows = [(568, 320), (844, 390), (320, 568), (1024, 768)]
+        check_everywhere(tab, family, [(size, windows) for size in [16, 20, 24]], "faultsInTheGame()")
 
 
+def nothing_covers_anything_whatever_the_game_says(browser, family, has_touch):
+    captions = texts_in("remarks.stet", r'\| :\w+ +\| "(.*)"') + texts_in("session.stet", r'toasts.show\("(.*)"')
+    goals = [it.replace("{lanterns_lost}", "3") for it in texts_in("words.stet", r'=> "(.*)"')]
+    assert len(captions) >= 16 and len(goals) >= 3, "the game's words have moved"
+    with Tab(browser, 568, 320, has_touch, is_phone=False) as tab:
+        raise_the_mirror_as_a_husk_wakes(tab)
+        check_everywhere(tab, family, settings(f"{family}{has_touch}"), f"faultsWithAnyWords({captions}, {goals})")
+
+
+devices = list(itertools.product(families, mouse_and_touch))
 run_tests(
-    (the_first_waking_and_the_mirror_cover_nothing, itertools.product(families, mouse_and_touch)),
+    (the_first_waking_and_the_mirror_cover_nothing, devices),
+    (nothing_covers_anything_whatever_the_game_says, devices),
 )

@@ -10,6 +10,7 @@ import sys
 import tempfile
 import threading
 import time
+from concurrent.futures import ThreadPoolExecutor
 from pathlib import Path
 
 
@@ -145,17 +146,20 @@ class Tab:
         self.run("drawn()")
 
 
-# Runs a test for each of its cases, and exits with whether any failed.
+def passes(test, case):
+    title = f"{test.__name__.replace('_', ' ')} {case}"
+    try:
+        with Browser() as browser:
+            test(browser, *case)
+    except AssertionError as failure:
+        print(f"FAILED {title}: {failure}", flush=True)
+        return False
+    print(f"passed {title}", flush=True)
+    return True
+
+
+# Runs each test for each of its cases, a few at once, and exits with whether any failed.
 def run_tests(*tests):
-    has_failed = False
-    with Browser() as browser:
-        for test, cases in tests:
-            for case in cases:
-                title = f"{test.__name__.replace('_', ' ')} {case}"
-                try:
-                    test(browser, *case)
-                    print(f"passed {title}", flush=True)
-                except AssertionError as failure:
-                    print(f"FAILED {title}: {failure}", flush=True)
-                    has_failed = True
-    sys.exit(has_failed)
+    with ThreadPoolExecutor(4) as pool:
+        runs = [pool.submit(passes, test, case) for test, cases in tests for case in cases]
+    sys.exit(not all(run.result() for run in runs))

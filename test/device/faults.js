@@ -52,4 +52,14 @@
       overlaps(boxOf(one(".looking-glass")), middleQuarter) && "the mirror hides the center",
     ]
   })
+
+  // Captions all have one width and one place, so the tallest covers whatever any other would.
+  window.faultsWithAnyWords = (captions, goals) => {
+    const caption = one(".toast > span")
+    const heights = captions.map(text => ((caption.textContent = text), boxOf(caption).height))
+    caption.textContent = captions[heights.indexOf(Math.max(...heights))]
+    one(".progress [role=timer]").textContent = "100:00"
+    const faults = goals.flatMap(goal => ((one(".progress [role=status]").textContent = goal), faultsInTheGame()))
+    return [...new Set(faults)]
+  }
 }
