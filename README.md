@@ -40,7 +40,7 @@ A scarecrow is posted up to 0.7 cells ahead, and can be picked up from 0.85 cell
 - After a win or a catch, "New maze" and "Same maze again" ignore any tap, click or key that went down before it or in the next second, however long it's held. After giving up there's no wait.
 - A replay ends just where its game did, whether you won, gave up or were caught, even if you posted or picked up a scarecrow in the last instant. Giving up takes no time, and moves no hedge.
 - You can zoom the title, the pause dialog and the replay. A phone undoes that as soon as you walk again, and where a browser won't, pinching the picture does. Steering with one finger and tapping with another never zooms or stops you.
-- A caption shows whole, and covers no button, nor the lanterns and clock, nor the map, in any window from 320 by 568 or 568 by 320 upward.
+- The caption, the mirror, the map, the lanterns and clock, and each button show whole and overlap no other, in any window from 320 by 568 or 568 by 320 upward. That holds at browser font sizes from 16 to 24, in Liberation or DejaVu fonts, and isn't promised for others. Their text stops growing where there's no room.
 - The gate is chained and padlocked until you have all three lanterns, and you can see that when you stand against it.
 
 ## The mirror
@@ -62,7 +62,7 @@ It shows 60° straight behind you, to any distance, drawn as the main picture is
 2. It's never up for more than two seconds of game time in any seven.
 3. A game in which you never raise it plays exactly as it did before there was one.
 
-In any window from 320 by 568 or 568 by 320 upward, its glass is at least 140 pixels wide. It leaves the center of the main picture clear, and overlaps no button or caption, nor the lanterns and clock, nor the map.
+In any window from 320 by 568 or 568 by 320 upward, its glass is at least 140 pixels wide. It leaves the center of the main picture clear.
 
 ## Haunted games
 

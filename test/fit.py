@@ -12,8 +12,9 @@ from device.chromium import Tab, run_tests
 families = ["Liberation", "DejaVu"]
 mouse_and_touch = [False, True]
 
-# Each side of each length at which the layout changes, and the least that a window may have.
-widths = [320, 568, 640, 641, 720, 721, 760, 761, 800, 801, 1000, 1001, 1500, 1501]
+# Each side of each length at which the layout changes, and the least that a window may have. At 525
+# the longest goal only just fits beside a map that has begun to grow.
+widths = [320, 525, 568, 640, 641, 760, 761, 800, 801, 1000, 1001, 1500, 1501]
 heights = [320, 440, 441, 568, 640, 1040]
 
 

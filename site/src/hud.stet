@@ -41,7 +41,7 @@ view Progress(found: Int) {
     <div class="glyphs">
       for lantern in 0..lantern_count { <LanternGlyph is_lit={lantern < found}/> }
     </div>
-    <div>
+    <div class="words">
       <p role="status">{words.goal(lantern_count - found)}</p>
       <p role="timer">{words.clock(current.outing.game.seconds)}</p>
     </div>

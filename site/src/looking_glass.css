@@ -1,5 +1,5 @@
 /* It hangs under the lanterns and clock. The glass takes 142 of every 156 pixels across. */
-.looking-glass { position: absolute; top: 76px; left: 0; width: clamp(156px, 22vw, 40vh); aspect-ratio: 156 / 108 }
+.looking-glass { position: absolute; top: calc(32px + 2.75 * var(--hud-rem)); left: 0; width: clamp(156px, 22vw, 40vh); aspect-ratio: 156 / 108 }
 canvas { position: absolute; top: 6.48%; left: 4.48%; width: 91.04%; height: 87.04%; border-radius: 12% / 18% }
 svg { position: absolute; inset: 0; width: 100%; height: 100% }
 
@@ -17,5 +17,5 @@ g { stroke: #4a2c10; stroke-width: .7 }
 
 /* On an upright one, it goes above the buttons. */
 @media (max-width: 640px) and (orientation: portrait) {
-  .looking-glass { top: auto; bottom: 88px; width: clamp(156px, 25vh, 50vw) }
+  .looking-glass { top: auto; bottom: calc(56px + 2 * var(--hud-rem)); width: clamp(156px, 25vh, 50vw) }
 }
