@@ -212,6 +212,26 @@ test "in any window, the replay opens on the whole maze, and its controls fit be
   }
 }
 
+test "on a small phone, the replay's controls are inside their panel, and its figures stand apart" {
+  set_time_limit(120s)
+  (width, height) = each((320, 568), (344, 700))
+  tab = enter_maze(has_touch: true)
+  tab.resize(width, height)
+  give_up(tab)
+  expect not tab.overflows_horizontally(css("html, .replay"))
+
+  panel = tab.bounding_box(css(".transport"))
+  for box in tab.bounding_boxes(css(".transport :is(button, input)")) {
+    expect box.x >= panel.x and box.x + box.width <= panel.x + panel.width
+  }
+
+  figures = tab.bounding_boxes(css(".figures > div"))
+  for at in 1..figures.size {
+    (before, after) = (figures[at - 1], figures[at])
+    expect after.x >= before.x + before.width + 16.0 or after.y >= before.y + before.height
+  }
+}
+
 test "a second game starts afresh, with a replay of its own" {
   set_time_limit(120s)
   tab = open_replay()

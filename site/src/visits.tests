@@ -8,8 +8,9 @@ pub const picture = css(".first-person")
 pub const glass = css(".looking-glass canvas")
 
 // Starts on maze 3. From its gate, the way runs one cell north to a hedge, and then turns west.
-pub fn enter_maze() -> BrowserTab {
+pub fn enter_maze(has_touch: Bool = false) -> BrowserTab {
   tab = open_blank_tab()
+  if has_touch { tab.add_touch_screen() }
   tab.resize(720, 480)
   tab.set_frame_rate(20)
   tab.visit("/?maze=3")
