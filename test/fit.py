@@ -75,8 +75,22 @@ def nothing_covers_anything_whatever_the_game_says(browser, family, has_touch):
         check_everywhere(tab, family, settings(f"{family}{has_touch}"), f"faultsWithAnyWords({captions}, {goals})")
 
 
+def the_replay_of_a_long_game_fits(browser, family, has_touch):
+    with Tab(browser, 568, 320, has_touch, is_phone=False) as tab:
+        raise_the_mirror_as_a_husk_wakes(tab)
+        tab.play(100)
+        assert tab.run("one('h1')?.textContent") == "A Husk caught you", "she hasn't been caught"
+        tab.run("""
+          all(".figures dd").forEach((it, at) => (it.textContent = ["62:05", "3 of 3", "3400", "250"][at]))
+          one(".transport [role=timer]").textContent = "62:05"
+          one(".moves").textContent = "Move 3400 of 3400"
+        """)
+        check_everywhere(tab, family, settings(f"{family}{has_touch}"), "faultsInTheReplay()")
+
+
 devices = list(itertools.product(families, mouse_and_touch))
 run_tests(
     (the_first_waking_and_the_mirror_cover_nothing, devices),
     (nothing_covers_anything_whatever_the_game_says, devices),
+    (the_replay_of_a_long_game_fits, devices),
 )

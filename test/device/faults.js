@@ -62,4 +62,18 @@
     const faults = goals.flatMap(goal => ((one(".progress [role=status]").textContent = goal), faultsInTheGame()))
     return [...new Set(faults)]
   }
+
+  const scrollsSideways = element => element.scrollWidth > element.clientWidth
+  const widened = (box, by) => new DOMRect(box.x - by, box.y, box.width + 2 * by, box.height)
+
+  window.faultsInTheReplay = () => found(() => {
+    const figures = all(".figures > div").map(figure => contentsOf(figure).map(box => widened(box, 8)))
+    const isCrowded = (one, other) => one !== other && one.some(box => other.some(it => overlaps(box, it)))
+    return [
+      all("html, .replay").some(scrollsSideways) && "it scrolls sideways",
+      ...faultsAmong(all(".replay :is(canvas, .figures, .transport, .again button)"), new DOMRect(0, 0, innerWidth, 1e6)),
+      ...faultsAmong(all(".transport :is(button, input, span)"), boxOf(one(".transport"))),
+      figures.some(figure => figures.some(other => isCrowded(figure, other))) && "the figures run together",
+    ]
+  })
 }
