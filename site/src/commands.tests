@@ -65,6 +65,51 @@ test "on a French keyboard, the Q that turns her left leaves the mirror to the k
     == ["a", "a", "q", "q", "a", "q"]
 }
 
+// What the command keys are taken for, in a layout that types these at a US keyboard's F, T, Q and
+// M.
+fn taken_for(typed: Str) -> List<Text> {
+  keys = typed.words().list()
+  List.filled_by(
+    4,
+    at => as_qwerty(KeyEvent { code: "Key{["F", "T", "Q", "M"][at]}", key: keys[at] }).key,
+  )
+}
+
+test "in a layout without Latin letters, the keys in a US keyboard's places work" {
+  typed = each(
+    // Russian, and with Caps Lock
+    "а е й ь",
+    "А Е Й Ь",
+    "ф т љ м",                // Serbian
+    "о ш , п",                // Bulgarian
+    "φ τ ; μ",                // Greek
+    "כ א / צ",                // Hebrew
+    "ب ف ض ة",                // Arabic
+    "ფ ტ ქ მ",                // Georgian
+    "\u{093f} \u{0942} \u{094c} स",  // Hindi
+    "ด ะ ๆ ท",                // Thai
+    "ㄹ ㅅ ㅂ ㅡ",            // Korean
+  )
+  expect taken_for(typed) == ["f", "t", "q", "m"]
+}
+
+test "in a Latin layout, a key is still what it types" {
+  typed = each(
+    // US, and with Caps Lock
+    "f t q m",
+    "F T Q M",
+    "f t q ,",     // French, apart from its swap of Q and A
+    "u y ' m",     // Dvorak
+    "u y å m",     // Swedish Dvorak
+    "t b q h",     // Colemak-DH
+    "e è b q",     // Bépo
+    "a ı f s",     // Turkish F
+    "i m ū ā",     // Latvian
+    "Dead ẹ ’ §",  // Other keys that some have
+  )
+  expect taken_for(typed) == typed.words().list().map(key => Text(key))
+}
+
 type Press = mouse | finger | second_finger | enter
 
 fn press_button(tab: BrowserTab, label: Str, way: Press) {
