@@ -18,6 +18,8 @@ It's a web page written in Stet, and drawn on a 2D canvas. Stet's pages are expe
 | Raise the mirror | Q | Use the button |
 | Pause, or switch the sound off | Esc, M | Use the buttons |
 
+In a layout without Latin letters, F, T, Q and M are the keys in those places on a US keyboard. Greek, Hebrew and Bulgarian type `;`, `/` or `,` where Q is, so that key also raises the mirror in the rare Latin layout that does the same, such as Programmer Dvorak.
+
 Turn your back on a dead end, and it may open. Walk backward to keep a good corridor. Sparks over the corn lead to the lanterns, the moon stays in the north, and the pumpkins never move. The small map shows the hedges that a scarecrow holds, and others as you saw them in the last 25 seconds, so it may be wrong.
 
 There are three sizes, and the browser keeps your best time in each. An address such as `/?maze=12` chooses the first maze, though how it moves depends on where you look.

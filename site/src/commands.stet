@@ -1,5 +1,6 @@
 // What she can do with one press of a key or a button.
 import icons { Icon }
+import unicode
 import widgets/shortcuts { Command }
 
 import ./session
@@ -29,12 +30,26 @@ pub fn press(event: KeyEvent) {
 }
 
 // A French keyboard swaps Q and A, so its Q turns her left, and mustn't raise the mirror as well.
+// One without Latin letters goes by a US keyboard's places. Greek, Hebrew and Bulgarian ones have
+// punctuation where Q is.
 fn as_qwerty(event: KeyEvent) -> KeyEvent {
   match (event.code[..], event.key.lower_ascii()[..]) {
     ("KeyA", "q") => KeyEvent { ..event, key: "a" }
-    ("KeyQ", "a") => KeyEvent { ..event, key: "q" }
+    ("KeyQ", "a" | ";" | "/" | ",") => KeyEvent { ..event, key: "q" }
+    (code, typed) if is_of_another_script(typed) => KeyEvent {
+      ..event,
+      key: (code.strip_prefix("Key") else typed).lower_ascii(),
+    }
     else => event
   }
+}
+
+fn is_of_another_script(typed: Str) -> Bool {
+  for letter in typed.chars {
+    if unicode.script(letter) is not (:latin | :common | :inherited) { return true }
+  }
+
+  false
 }
 
 pub fn run(chosen: Action) {

@@ -80,15 +80,15 @@ test "in a layout without Latin letters, the keys in a US keyboard's places work
     // Russian, and with Caps Lock
     "а е й ь",
     "А Е Й Ь",
-    "ф т љ м",                // Serbian
-    "о ш , п",                // Bulgarian
-    "φ τ ; μ",                // Greek
-    "כ א / צ",                // Hebrew
-    "ب ف ض ة",                // Arabic
-    "ფ ტ ქ მ",                // Georgian
+    "ф т љ м",                       // Serbian
+    "о ш , п",                       // Bulgarian
+    "φ τ ; μ",                       // Greek
+    "כ א / צ",                       // Hebrew
+    "ب ف ض ة",                       // Arabic
+    "ფ ტ ქ მ",                       // Georgian
     "\u{093f} \u{0942} \u{094c} स",  // Hindi
-    "ด ะ ๆ ท",                // Thai
-    "ㄹ ㅅ ㅂ ㅡ",            // Korean
+    "ด ะ ๆ ท",                       // Thai
+    "ㄹ ㅅ ㅂ ㅡ",                   // Korean
   )
   expect taken_for(typed) == ["f", "t", "q", "m"]
 }
