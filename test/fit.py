@@ -88,9 +88,16 @@ def the_replay_of_a_long_game_fits(browser, family, has_touch):
         check_everywhere(tab, family, settings(f"{family}{has_touch}"), "faultsInTheReplay()")
 
 
+def the_pause_dialog_opens_on_its_heading_and_buttons(browser, family, has_touch):
+    with Tab(browser, 568, 320, has_touch, is_phone=False) as tab:
+        tab.click(".haunted input", ".enter")
+        check_everywhere(tab, family, settings(f"{family}{has_touch}"), "faultsInThePause()")
+
+
 devices = list(itertools.product(families, mouse_and_touch))
 run_tests(
     (the_first_waking_and_the_mirror_cover_nothing, devices),
     (nothing_covers_anything_whatever_the_game_says, devices),
     (the_replay_of_a_long_game_fits, devices),
+    (the_pause_dialog_opens_on_its_heading_and_buttons, devices),
 )

@@ -76,4 +76,33 @@
       figures.some(figure => figures.some(other => isCrowded(figure, other))) && "the figures run together",
     ]
   })
+
+  // Buttons are lined up if those in a row are as tall as each other, and all rows have the same ends.
+  function areLinedUp(boxes) {
+    const rows = [...Map.groupBy(boxes, box => Math.round(box.top)).values()]
+    const areAlike = lengths => Math.max(...lengths) - Math.min(...lengths) < slack
+    return rows.every(row => areAlike(row.map(box => box.height)))
+      && areAlike(rows.map(row => row[0].left))
+      && areAlike(rows.map(row => row.at(-1).right))
+  }
+
+  // It opens the dialog afresh, and leaves it closed.
+  window.faultsInThePause = async () => {
+    await click("[aria-label=Pause]")
+    const faults = found(() => {
+      const [dialog, buttons] = [one("dialog"), all("dialog button")]
+      const atFirst = [
+        !holds(windowBox(), boxOf(dialog)) && "the dialog is cut off",
+        scrollsSideways(dialog) && "it scrolls sideways",
+        ...faultsAmong([one("h2"), ...buttons], boxOf(dialog)),
+        boxOf(one("h2")).bottom > boxOf(one("footer")).top && "the heading is hidden",
+        !areLinedUp(buttons.map(boxOf)) && "the buttons are ragged",
+      ]
+      dialog.scrollTop = dialog.scrollHeight
+      const isHidden = tip => boxOf(tip).bottom > boxOf(one("footer")).top + slack
+      return [...atFirst, all("dialog :is(li, p, dl)").some(isHidden) && "a tip can't be reached"]
+    })
+    await click("dialog .primary")
+    return faults
+  }
 }
