@@ -43,7 +43,7 @@ A scarecrow is posted up to 0.7 cells ahead, and can be picked up from 0.85 cell
 - A replay ends just where its game did, whether you won, gave up or were caught, even if you posted or picked up a scarecrow in the last instant. Giving up takes no time, and moves no hedge.
 - You can zoom the title, the pause dialog and the replay. A phone undoes that as soon as you walk again, and where a browser won't, pinching the picture does. Steering with one finger and tapping with another never zooms or stops you.
 - The caption, the mirror, the map, the lanterns and clock, and each button show whole and overlap no other, in any window from 320 by 568 or 568 by 320 upward. That holds at browser font sizes from 16 to 24, in Liberation or DejaVu fonts, and isn't promised for others. Their text stops growing where there's no room.
-- In those windows and fonts, the replay's controls stay inside their panel, its figures stand apart, and it never scrolls sideways.
+- In those windows and fonts, the replay's controls stay inside their panel, its figures stand apart, and it never scrolls sideways. The pause dialog opens on its heading, and its tips scroll under its buttons.
 - The gate is chained and padlocked until you have all three lanterns, and you can see that when you stand against it.
 
 ## The mirror

@@ -20,7 +20,12 @@ fn press_key(event: KeyEvent) {
 }
 
 pub view PauseDialog() {
-  <dialog.Dialog aria-label="Paused" on.close={session.resume()} on.keydown={press_key(event)}>
+  <dialog.Dialog
+    class="pause"
+    aria-label="Paused"
+    on.close={session.resume()}
+    on.keydown={press_key(event)}
+  >
     <h2>"The corn is waiting"</h2>
     <ul>
       <li><b>"At a dead end, turn your back."</b> " It may be open when you look again."</li>

@@ -96,6 +96,8 @@
         scrollsSideways(dialog) && "it scrolls sideways",
         ...faultsAmong([one("h2"), ...buttons], boxOf(dialog)),
         boxOf(one("h2")).bottom > boxOf(one("footer")).top && "the heading is hidden",
+        boxOf(one("footer")).top < innerHeight / 2 && "the buttons leave the tips no room",
+        boxOf(one("footer")).bottom < boxOf(dialog).bottom - 2 && "there's a gap under the buttons",
         !areLinedUp(buttons.map(boxOf)) && "the buttons are ragged",
       ]
       dialog.scrollTop = dialog.scrollHeight
