@@ -1,0 +1,38 @@
+import test_tabs { BrowserTab, css, open_tab }
+
+import ./pilot { Pilot, enter_patch }
+import ./rules/autopilot
+import ./rules/game { Game }
+
+with test_tabs
+
+const stored_bests = `{"seconds": {"patch": -5, "field": 75}}`
+
+fn sizes(tab: BrowserTab) -> List<Text> { tab.texts(css(".sizes button")) }
+
+test "a stored time below zero isn't shown, and the other bests are" {
+  tab = open_tab("/")
+  tab.store(:local, "best-times", stored_bests)
+  expect sizes(tab) == ["Patch 5 × 5", "Field 7 × 7 Best 1:15", "Farm 11 × 11"]
+}
+
+test "a win takes the place of a stored time below zero, and beats nothing" {
+  set_time_limit(10m)
+  var player = Pilot { tab: enter_patch(4, best_times: stored_bests), model: Game(5, 4) }
+  tab = player.tab
+
+  // She waits in the gate's cell, so as to get out at 0:30.
+  while not player.model.is_won {
+    world = copy player.model.field
+    if player.model.lanterns_found() == 3
+        and world.player.at.cell() == world.maze.plan.gate_cell() {
+      player.stand_until(30.0)
+    }
+
+    _ = player.play_frame(autopilot.steer(player.model))
+  }
+
+  expect tab.is_visible("You’re out!") and not tab.is_visible("Your best time yet")
+  tab.reload()
+  expect sizes(tab) == ["Patch 5 × 5 Best 0:30", "Field 7 × 7 Best 1:15", "Farm 11 × 11"]
+}
