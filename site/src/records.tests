@@ -36,3 +36,19 @@ test "a win takes the place of a stored time below zero, and beats nothing" {
   tab.reload()
   expect sizes(tab) == ["Patch 5 × 5 Best 0:30", "Field 7 × 7 Best 1:15", "Farm 11 × 11"]
 }
+
+test "whatever times are stored, the title shows just those of zero or more" (times: [i16; 3]) {
+  tab = open_tab("/")
+
+  // One that's below zero can't be the game's own, so it needn't be whole.
+  written = times.map(time => if time < 0 and time % 2 == 0 { "{time}.5" } else { "{time}" })
+  tab.store(
+    :local,
+    "best-times",
+    "\{\"seconds\": \{\"patch\": {written[0]}, \"field\": {written[1]}, \"farm\": {written[2]}}}",
+  )
+  for at, time in times {
+    (_, shown) = sizes(tab)[at].cut_text(" Best ")
+    expect shown == if time < 0 { none } else { "{time / 60}:{Int(time % 60).zero_pad(2)}" }
+  }
+}
