@@ -36,6 +36,7 @@ A scarecrow is posted up to 0.7 cells ahead, and can be picked up from 0.85 cell
 
 - You hold about 100° still, and the map shows all of it, though the picture is at most 87° wide, and about 60° on an upright phone. The rest is the corner of your eye, and it keeps the game the same on every screen.
 - A reload loses the game and its replay, since games are short. The best times and the sound's switch are kept.
+- A stored best time that's below zero counts as no best, and the others stand.
 - A time after "Same maze again" counts as a best. Learning a maze is fair play.
 - Switching the sound off silences the game within a tenth of a second, even if it's done in another tab. A sound that was playing or due doesn't come back, and once it's on again, new ones are as loud as ever.
 - M switches the sound on every screen, and in the pause dialog. Each has a Sound button that shows whether it's on.

@@ -6,7 +6,18 @@ import storage
 data BestTimes { seconds: Map<Text, Int> = Map() }
 BestTimes is Json
 
-live saved = storage.slot("best-times", BestTimes {})
+// What's stored may have been written by hand, so it can have any numbers.
+data StoredTimes { seconds: Map<Text, F64> = Map() }
+StoredTimes is Json
+
+live saved = storage.slot("best-times", BestTimes {}, from_text: read_times)
+
+// A time below zero counts as no best, and the others are kept.
+fn read_times(text: Str) -> BestTimes? {
+  var stored = try json.try_decode<StoredTimes>(text)
+  stored.seconds.retain((_, time) => time >= 0.0)
+  json.try_decode<BestTimes>(json.encode(stored))
+}
 
 pub fn best(size: Str) -> F64? { @saved.value.seconds.get(size).map(seconds => F64(seconds)) }
 

@@ -1,3 +1,4 @@
+import random
 import test_tabs { BrowserTab, css, open_tab }
 
 import ./pilot { Pilot, enter_patch }
@@ -37,9 +38,7 @@ test "a win takes the place of a stored time below zero, and beats nothing" {
   expect sizes(tab) == ["Patch 5 × 5 Best 0:30", "Field 7 × 7 Best 1:15", "Farm 11 × 11"]
 }
 
-test "whatever times are stored, the title shows just those of zero or more" (times: [i16; 3]) {
-  tab = open_tab("/")
-
+fn expect_the_bests(tab: BrowserTab, times: [Int]) {
   // One that's below zero can't be the game's own, so it needn't be whole.
   written = times.map(time => if time < 0 and time % 2 == 0 { "{time}.5" } else { "{time}" })
   tab.store(
@@ -47,8 +46,24 @@ test "whatever times are stored, the title shows just those of zero or more" (ti
     "best-times",
     "\{\"seconds\": \{\"patch\": {written[0]}, \"field\": {written[1]}, \"farm\": {written[2]}}}",
   )
+  buttons = sizes(tab)
   for at, time in times {
-    (_, shown) = sizes(tab)[at].cut_text(" Best ")
-    expect shown == if time < 0 { none } else { "{time / 60}:{Int(time % 60).zero_pad(2)}" }
+    (_, shown) = buttons[at].cut_text(" Best ")
+    expect shown == if time < 0 { none } else { "{time / 60}:{(time % 60).zero_pad(2)}" }
+  }
+}
+
+// The cases share a tab, since one takes seconds to open.
+test "whatever times are stored, the title shows just those of zero or more" {
+  set_time_limit(5m)
+  tab = open_tab("/")
+  tab.resize(320, 320)
+  tab.set_frame_rate(1)
+  expect_the_bests(tab, [-1, 0, 0])
+  var dice = random.new(1)
+  for limit in [2, 100, 4_000, 1_000_000_000] {
+    for _ in 0..50 {
+      expect_the_bests(tab, List.filled_by(3, _ => dice.below(2 * limit + 1) - limit))
+    }
   }
 }
