@@ -6,7 +6,7 @@ It's a web page written in Stet, and drawn on a 2D canvas. Stet's pages are expe
 
     stet run --watch    # serves it, and prints its address
     stet test           # most of the page's tests need Chromium
-    stet test --scripts # also records the sound, which needs Python
+    stet test --scripts # also tries sound, zoom, fonts and keyboards, which needs Python, Liberation and DejaVu
     stet prove
 
 | To | Press | Or |
@@ -46,6 +46,13 @@ A scarecrow is posted up to 0.7 cells ahead, and can be picked up from 0.85 cell
 - The caption, the mirror, the map, the lanterns and clock, and each button show whole and overlap no other, in any window from 320 by 568 or 568 by 320 upward. That holds at browser font sizes from 16 to 24, in Liberation or DejaVu fonts, and isn't promised for others. Their text stops growing where there's no room.
 - In those windows and fonts, the replay's controls stay inside their panel, its figures stand apart, and it never scrolls sideways. The pause dialog opens on its heading, and its tips scroll under its buttons.
 - The gate is chained and padlocked until you have all three lanterns, and you can see that when you stand against it.
+
+These are its limits:
+
+- A refusal answers your press at once, even over the caption of a waking.
+- A caption can run out during a pause, and can be selected.
+- The action keys don't work with Shift down.
+- High-contrast themes aren't catered for.
 
 ## The mirror
 
@@ -95,7 +102,7 @@ In a frame you move first, then the Husks in waking order, and then the corn. Wi
 - Asleep, a Husk hangs its head. Awake, it reaches for you, and its eyes glow. It's frosted while a scarecrow watches its cell, even in its sleep. Nothing of it shows from a cell that you can't see.
 - You hear each step, from its side, and louder when it's near.
 - While an awake Husk is unwatched and at most three steps' walk away, a heart beats and the picture's edges redden. The red fades in and out, so it never flashes.
-- Captions tell you when each wakes, and teach you to look at it, walk backward, and post a scarecrow facing it. So does the pause dialog. The game's other remarks wait until there's been time to read of a waking.
+- Captions tell you when each wakes, and teach you to look at it, walk backward, and post a scarecrow facing it. So does the pause dialog. The game's other remarks, apart from a refusal, wait until there's been time to read of a waking.
 - The map shows a Husk that's being watched. Otherwise it marks where that Husk was last watched, for 25 seconds or until that cell is watched without it. It gives away nothing else.
 - The replay shows all three as asleep, held (by you or a scarecrow) or loose, and rings the one that caught you.
 
@@ -151,7 +158,7 @@ The proofs share these gaps:
 - Whether you won, were caught or gave up, its last snapshot is the game as it ended. Giving up changes nothing in the game. That the page takes that snapshot when you give up, and plays as far as it, is only tested.
 - The corn's moves that it lists are just those that happened, at their true times. Its count of them always matches the snapshot for that moment.
 
-**The page can't get round the rules** (app.stet). The compiler checks that the page moves a hedge or a Husk only by playing a frame, which the replay records. Only the first-person picture plays frames, and only the title and the replay start a game. The one gap is current.stet, which holds the game and could put another in its place. It just passes calls on, and is only tested.
+**The page can't get round the rules** (app.stet). The compiler checks that the page moves a hedge or a Husk only by playing a frame, which the replay records. Only the first-person picture plays frames, only the title and the replay's exits start a game, and only those exits lead back to the title. The one gap is current.stet, which holds the game and could put another in its place. It just passes calls on, and is only tested.
 
 ## What's only tested
 
@@ -163,7 +170,11 @@ The proofs share these gaps:
 - That a game can be won. An autopilot that knows only what it has seen wins in every size, and plays whole games on the page.
 - That the Husks do wake, step and catch on time, and by the shortest walk, and the map's marks and the warning. A plain model checks those in games whose corn moves, with the mirror and without, and the ray caster checks which cells are watched.
 - That a haunted game can be won. A player who posts scarecrows at the Husks, and knows only what she sees and hears, wins three chosen mazes of each size within two minutes. Without the scarecrows she doesn't.
-- All that the page shows: its controls, pause, figures and best times, how it fits the window, and pixels of the picture, the gate and its padlock, the Husks, the mirror, the red edges, the map and the replay. The mirror and every caption are tried in the tightest windows of each layout, with a mouse and by touch, but only in the fonts that the test's browser has.
+- All that the page shows: its controls, pause, figures and best times, how it fits the window, and pixels of the picture, the gate and its padlock, the Husks, the mirror, the red edges, the map and the replay.
+- That the replay's exits ignore an early press, by finger, mouse or key, and take a later one.
+- How the game, the pause dialog and the replay fit. test/fit.py tries the tightest windows of each layout and some drawn ones, with a mouse and by touch, in both fonts and at sizes from 16 to 24.
+- Zoom, by emulated touch in test/zoom.py, and other keyboards, in test/keyboards.py and commands.tests. No real phone has been tried.
+- That a stored time below zero is dropped.
 - The sound's direction, the Husks' steps, the heartbeat and the switch. test/listen.py records the built page's sound, and checks it sample by sample.
 
 That the title is easy to read has only been checked by eye. Nobody has listened to the sound. The frame rate has only been measured without a GPU. The picture drops its resolution while frames are slow.
