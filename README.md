@@ -172,7 +172,7 @@ The proofs share these gaps:
 - That a haunted game can be won. A player who posts scarecrows at the Husks, and knows only what she sees and hears, wins three chosen mazes of each size within two minutes. Without the scarecrows she doesn't.
 - All that the page shows: its controls, pause, figures and best times, how it fits the window, and pixels of the picture, the gate and its padlock, the Husks, the mirror, the red edges, the map and the replay.
 - That the replay's exits ignore an early press, by finger, mouse or key, and take a later one.
-- How the game, the pause dialog and the replay fit. test/fit.py tries the tightest windows of each layout and some drawn ones, with a mouse and by touch, in both fonts and at sizes from 16 to 24.
+- How the game, the pause dialog and the replay fit. test/fit_game.py and test/fit_screens.py try the tightest windows of each layout and some drawn ones, with a mouse and by touch, in both fonts and at sizes from 16 to 24.
 - Zoom, by emulated touch in test/zoom.py, and other keyboards, in test/keyboards.py and commands.tests. No real phone has been tried.
 - That a stored time below zero is dropped.
 - The sound's direction, the Husks' steps, the heartbeat and the switch. test/listen.py records the built page's sound, and checks it sample by sample.
