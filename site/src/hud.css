@@ -1,5 +1,7 @@
 .hud { position: fixed; inset: 16px; font-size: min(var(--look-text), max(15px, var(--hud-rem))); pointer-events: none; user-select: none }
-.hud :global(button) { min-height: min(var(--control-height), 44px); pointer-events: auto; touch-action: manipulation }
+
+/* A finger on a button is never half of a pinch, wherever the other one is. */
+.hud :global(button) { min-height: min(var(--control-height), 44px); pointer-events: auto; touch-action: none }
 
 .flash { position: fixed; inset: 0; background: radial-gradient(#ffe2a0aa, #ffb34733); pointer-events: none; animation: fade .9s ease-out forwards }
 @keyframes fade { to { opacity: 0; visibility: hidden } }

@@ -17,9 +17,7 @@ pub view Hud() {
 
   // The key makes the flash play again for each lantern.
   if found > 0 { <div class="flash" key={found}></div> }
-
-  // A finger on a button is never half of a pinch, wherever the other one is.
-  <div class="hud" on.touchstart={event.prevent_default()}>
+  <div class="hud">
     <Progress found={found}/>
     <div class="corner"><Switches/><MemoryMap/></div>
     if current.outing.game.field.is_mirror_up { <LookingGlass/> }
