@@ -31,6 +31,7 @@ test "a Husk catches her on time despite a pause, saves no time, and is back in 
     expect tab.texts(css("dd"))[..2] == ["0:08", "1 of 3"]
     expect tab.stored(:local, "best-times") is none
 
+    wait(1s)
     tab.click("Same maze again")
     player.model = Game(5, 21, is_haunted: true)
     player.find_a_lantern()

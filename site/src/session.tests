@@ -55,6 +55,7 @@ test "neither a slower time nor giving up changes the record" {
   tab.click("Same maze again")
   _ = play_to_the_gate(tab)
   expect tab.is_visible("You’re out!") and not tab.is_visible("Your best time yet")
+  wait(1s)
   tab.click("New maze")
   expect tab.is_visible("Best 0:05")
 }
