@@ -158,7 +158,7 @@ The proofs share these gaps:
 - Whether you won, were caught or gave up, its last snapshot is the game as it ended. Giving up changes nothing in the game. That the page takes that snapshot when you give up, and plays as far as it, is only tested.
 - The corn's moves that it lists are just those that happened, at their true times. Its count of them always matches the snapshot for that moment.
 
-**The page can't get round the rules** (app.stet). The compiler checks that the page moves a hedge or a Husk only by playing a frame, which the replay records. Only the first-person picture plays frames, only the title and the replay's exits start a game, and only those exits lead back to the title. The one gap is current.stet, which holds the game and could put another in its place. It just passes calls on, and is only tested.
+**The page can't get round the rules** (app.stet). The compiler checks that the page moves a hedge or a Husk only by playing a frame, which the replay records. Only the first-person picture plays frames, and only the title and the replay's two exits start a game. The one gap is current.stet, which holds the game and could put another in its place. It just passes calls on, and is only tested.
 
 ## What's only tested
 
@@ -185,4 +185,4 @@ That the title is easy to read has only been checked by eye. Nobody has listened
 - site/src/paint draws the first-person picture and the mirror's (scene.stet), the map and the replay.
 - The rest of site/src is the page. current.stet holds its game, session.stet the rest of its state, and app.stet its screens.
 
-It uses Stet's look, icons, dialog, toasts and shortcuts. The toasts are restyled as captions. The walking keys are handled by hand, since shortcuts hears presses and not held keys. The lantern's, the scarecrow's, the mirror's and the Husk's icons are drawn by hand, to match the game's own.
+It uses Stet's look, icons, dialog, toasts and shortcuts. The toasts are restyled as captions. The walking keys are handled by hand, since shortcuts hears presses and not held keys. It leaves out extra/zoomable, since the browser's own zoom enlarges the text as well as the pictures. The lantern's, the scarecrow's, the mirror's and the Husk's icons are drawn by hand, to match the game's own.

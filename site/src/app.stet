@@ -27,6 +27,7 @@ claim never uses session.advance except [FirstPerson]
 // A new game starts only from the two screens on which she isn't in the maze.
 claim never uses Game.new except [session.start]
 claim never uses session.start except [Title, Exit]
+claim never uses Exit except [Replay]
 
 // So she leaves a replay only by an Exit, which ignores a press that was meant for the game.
 claim never uses session.leave except [Exit]
