@@ -1,6 +1,6 @@
-import test_tabs { css, open_blank_tab, open_tab, role, wait }
+import test_tabs { css, open_tab, role, wait }
 
-import ./visits { enter_maze, picture }
+import ./visits { enter_maze, open_title, picture }
 
 with test_tabs
 
@@ -63,10 +63,7 @@ test "going to another tab pauses the game" {
 test "every screen fits a phone, held either way, and no caption gets in a finger's way" {
   set_time_limit(120s)
   (width, height) = each((360, 740), (740, 360))
-  tab = open_blank_tab()
-  tab.add_touch_screen()
-  tab.resize(width, height)
-  tab.visit("/?maze=3")
+  tab = open_title(3, width: width, height: height, has_touch: true)
   expect not tab.overflows_horizontally(css(".title"))
   tab.tap("Enter the maze")
   tab.tap("Post scarecrow")

@@ -1,9 +1,9 @@
 import test_tabs { BoundingBox, BrowserTab, css, wait }
 
-import ./pilot { Pilot, enter_haunted, enter_patch }
+import ./pilot { Pilot }
 import ./remarks { Remark }
 import ./rules/autopilot
-import ./rules/game { Game, Steering }
+import ./rules/game { Steering }
 import ./visits { glass, picture }
 
 with test_tabs
@@ -25,12 +25,12 @@ fn expect_a_clear_caption(tab: BrowserTab, width: Int, height: Int) {
 test "in a small window, neither a short caption nor the longest covers anything" {
   set_time_limit(5m)
   sizes = [(667, 375), (568, 320), (320, 568)]
-  tab = enter_patch(13)
+  var player = Pilot(13)
+  tab = player.tab
   tab.press("f")
   expect tab.texts(css(".toast")) == ["There’s no scarecrow within reach."]
   for (width, height) in sizes { expect_a_clear_caption(tab, width, height) }
 
-  var player = Pilot { tab, model: Game(5, 13) }
   while not tab.is_visible("That way used to be open. Walk backward to keep a path in sight.") {
     expect not player.model.is_won
     _ = player.play_frame(autopilot.steer(player.model))
@@ -78,7 +78,7 @@ fn expect_a_clear_mirror(tab: BrowserTab, width: Int, height: Int) -> BoundingBo
 // Where the mirror goes in each of the windows. That depends on nothing else, and it couldn't be up
 // for every caption.
 fn places_of_the_mirror(has_touch: Bool) -> List<BoundingBox> {
-  tab = enter_patch(7, has_touch: has_touch)
+  tab = Pilot(7, has_touch: has_touch).tab
   tab.press("q")
   wait(125ms)
   places = windows.map(((width, height)) => expect_a_clear_mirror(tab, width, height))
@@ -101,8 +101,9 @@ fn try_every_window(tab: BrowserTab, mirrors: [BoundingBox]) -> Text {
 
 fn try_every_caption(has_touch: Bool) {
   mirrors = places_of_the_mirror(has_touch)
-  tab = enter_patch(7, has_touch: has_touch)
-  var player = Pilot { tab, model: Game(5, 7) }, tried = Set.of([try_every_window(tab, mirrors)])
+  var player = Pilot(7, has_touch: has_touch)
+  tab = player.tab
+  var tried = Set.of([try_every_window(tab, mirrors)])
 
   // She backs into the gate, and on her way round this maze then hears all but the frost's remark.
   while tried.size < Remark.all.count(it => not it.text.contains("Husk")) - 1 {
@@ -123,7 +124,7 @@ fn try_every_caption(has_touch: Bool) {
 
   // In this haunted maze she hears all the rest before she's caught.
   tab.close()
-  player = enter_haunted(211, has_touch: has_touch)
+  player = Pilot(211, is_haunted: true, has_touch: has_touch)
   while tried.size < Remark.all.size + 2 {
     expect not player.model.is_over()
     _ = player.play_frame(autopilot.steer(player.model))
@@ -147,7 +148,7 @@ test "by touch, every caption shows whole and covers nothing, in any window" {
 
 test "on common screens, and on those of odd shapes, the mirror is wide enough and covers nothing" {
   set_time_limit(5m)
-  tab = enter_patch(7, has_touch: each(false, true))
+  tab = Pilot(7, has_touch: each(false, true)).tab
   tab.press("q")
   wait(125ms)
   for (width, height) in [
@@ -161,7 +162,7 @@ test "on common screens, and on those of odd shapes, the mirror is wide enough a
 test "on the smallest phones she walks on with one finger, and raises the mirror with another" {
   set_time_limit(5m)
   (width, height) = each((320, 568), (568, 320))
-  tab = enter_patch(2, has_touch: true)
+  tab = Pilot(2, has_touch: true).tab
   tab.resize(width, height)
   tab.finger_down(css(".drag-area"), 260.0, 240.0)
   tab.finger_move(css(".drag-area"), 260.0, 180.0)

@@ -1,8 +1,8 @@
 import test_tabs { BoundingBox, BrowserTab, css, wait }
 
-import ./pilot { Pilot, enter_haunted, enter_patch }
+import ./pilot { Pilot }
 import ./rules/autopilot
-import ./rules/game { Game, Steering }
+import ./rules/game { Steering }
 
 with test_tabs
 
@@ -14,8 +14,8 @@ type Ending = caught | won
 // frame.
 fn play_to_the_brink(ending: Ending) -> (Pilot, Steering) {
   var player = match ending {
-    :caught => enter_haunted(21, has_touch: true)
-    :won => Pilot { tab: enter_patch(4, has_touch: true), model: Game(5, 4) }
+    :caught => Pilot(21, is_haunted: true, has_touch: true)
+    :won => Pilot(4, has_touch: true)
   }
 
   // A small picture is quicker to play in.

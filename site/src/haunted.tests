@@ -1,7 +1,7 @@
 import test_tabs { css, open_tab, role, wait }
 
-import ./pilot { cell_d, enter_haunted, enter_patch, wait_by_a_lantern }
-import ./rules/game { Game, News }
+import ./pilot { Pilot, one_cell_behind, wait_by_a_lantern }
+import ./rules/game { News }
 import ./rules/warden { Warden }
 
 with test_tabs
@@ -25,22 +25,22 @@ test "a Husk catches her on time despite a pause, saves no time, and is back in 
     wait(pause)
     tab.click("Keep walking")
     player.stand_until(8.4)
-    expect player.model.haunt.cells()[0] == cell_d and not tab.is_visible("A Husk caught you")
+    expect player.model.haunt.cells()[0] == one_cell_behind
+      and not tab.is_visible("A Husk caught you")
     player.stand_until(8.5)
     expect tab.texts(css("h1")) == ["A Husk caught you"]
     expect tab.texts(css("dd"))[..2] == ["0:08", "1 of 3"]
     expect tab.stored(:local, "best-times") is none
 
     wait(1s)
-    tab.click("Same maze again")
-    player.model = Game(5, 21, is_haunted: true)
+    player.start_over()
     player.find_a_lantern()
   }
 }
 
 test "a haunted win is kept apart from a best time that was saved before there were Husks" {
   set_time_limit(10m)
-  var player = enter_haunted(325, size: :field, best_times: `{"seconds": {"field": 45}}`)
+  var player = Pilot(325, size: :field, is_haunted: true, best_times: `{"seconds": {"field": 45}}`)
   var mind = Warden {}, news = News {}
   while not player.model.is_over() { news = player.play_choice(mind.choose(player.model, news)) }
   tab = player.tab
@@ -54,7 +54,7 @@ test "a haunted win is kept apart from a best time that was saved before there w
 
 test "the pause dialog teaches her about Husks, but only in a haunted game" {
   is_haunted = each(false, true)
-  tab = if is_haunted { enter_haunted(21).tab } else { enter_patch(21) }
+  tab = Pilot(21, is_haunted: is_haunted).tab
   tab.press("escape")
   for lesson in ["Look at a Husk", "walk backward to get away", "Post a scarecrow facing it"] {
     expect tab.has_text(role(:dialog), lesson) == is_haunted

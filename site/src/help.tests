@@ -1,6 +1,6 @@
 import test_tabs { BoundingBox, css, role }
 
-import ./pilot { enter_haunted }
+import ./pilot { Pilot }
 
 with test_tabs
 
@@ -11,7 +11,7 @@ fn is_within(inner: BoundingBox, outer: BoundingBox) -> Bool {
 test "on a small phone, the pause dialog opens on its heading and buttons, and scrolls to each tip" {
   set_time_limit(120s)
   (width, height) = each((320, 568), (568, 320))
-  tab = enter_haunted(21, has_touch: true).tab
+  tab = Pilot(21, is_haunted: true, has_touch: true).tab
   tab.resize(width, height)
   tab.tap("Pause")
   dialog = tab.bounding_box(role(:dialog))

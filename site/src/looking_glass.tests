@@ -1,7 +1,7 @@
 import test_tabs { BrowserTab, TestColor, css, role, wait }
 
-import ./pilot { Pilot, enter_haunted, enter_patch }
-import ./rules/game { Game, Steering }
+import ./pilot { Pilot }
+import ./rules/game { Steering }
 import ./rules/vector { Vector }
 import ./visits { color_on, enter_maze, glass, hold, picture }
 
@@ -52,8 +52,6 @@ test "at the start it shows the gate, chained and padlocked, and she still faces
   expect moon.r > 220 and moon.g > 180 and tab.name_of(picture).contains("facing north")
 }
 
-fn start(maze: Int) -> Pilot { Pilot { tab: enter_patch(maze), model: Game(5, maze) } }
-
 fn is_up_at(edit player: Pilot, seconds: F64) -> Bool {
   player.stand_until(seconds)
   is_up(player.tab)
@@ -61,7 +59,7 @@ fn is_up_at(edit player: Pilot, seconds: F64) -> Bool {
 
 test "raised at 10 seconds, it's up until 12 and misted until 17, and presses in between are lost" {
   set_time_limit(5m)
-  var player = start(4)
+  var player = Pilot(4)
   expect not is_up_at(edit player, 10.0)
   player.tab.press("q")
   expect is_up_at(edit player, 10.0) and is_up_at(edit player, 11.0)
@@ -78,7 +76,7 @@ test "raised at 10 seconds, it's up until 12 and misted until 17, and presses in
 
 test "if she keeps Q down from 10 seconds to 20, it rises only once" {
   set_time_limit(5m)
-  var player = start(4)
+  var player = Pilot(4)
   player.stand_until(10.0)
   player.tab.key_down("q")
   for tenths in 101..=200 {
@@ -89,7 +87,7 @@ test "if she keeps Q down from 10 seconds to 20, it rises only once" {
 
 test "a pause stops its time, Q does nothing in the dialog, and a new game has it down and ready" {
   set_time_limit(5m)
-  var player = start(4)
+  var player = Pilot(4)
   tab = player.tab
   tab.press("escape")
   tab.press("q")
@@ -136,7 +134,7 @@ fn coat_in(tab: BrowserTab, canvas: Str) -> (Int, Int) {
 
 test "a scarecrow behind her on her left is on its left, and then on her right when she turns" {
   set_time_limit(5m)
-  var player = start(2)
+  var player = Pilot(2)
   tab = player.tab
   play(edit player, Steering { turn: -1.0 }, 1)
   tab.press("space")
@@ -163,7 +161,7 @@ test "a scarecrow behind her on her left is on its left, and then on her right w
 
 // She backs into the middle of the cell that's just east of the southwest corner, facing east.
 fn back_toward_the_corner(maze: Int, is_haunted: Bool) -> BrowserTab {
-  tab = if is_haunted { enter_haunted(maze).tab } else { enter_patch(maze) }
+  tab = Pilot(maze, is_haunted: is_haunted).tab
   tab.set_frame_rate(20)
   wait(125ms)
   hold(tab, "right", 650ms)
@@ -214,7 +212,7 @@ test "a stretch of the border that she first sees in it goes on her map" {
 // The frames go on in a pause, so a picture that was a frame behind would catch up in one.
 test "it shows each frame as it's played, and not the one before" {
   set_time_limit(120s)
-  var player = start(4)
+  var player = Pilot(4)
   tab = player.tab
   tab.press("q")
   var before = sample(tab)

@@ -1,55 +1,57 @@
 // Plays a game on the page by its keys, and keeps a model of that game in step.
-import test_tabs { BrowserTab, css, open_blank_tab, wait }
+import test_tabs { BrowserTab, css, wait }
 
 import ./rules/autopilot
 import ./rules/game { Game, News, Steering }
 import ./rules/sketches { cell }
 import ./rules/warden { Choice }
 import ./session { Acreage }
+import ./visits { open_title }
 
-// At eight frames a second, each frame is cut to `longest_frame`, so a model can keep exact step.
-fn open_title(maze: Int, size: Str, best_times: Str?, has_touch: Bool) -> BrowserTab {
-  tab = open_blank_tab()
-  if has_touch { tab.add_touch_screen() }
-  tab.resize(360, 400)
-  tab.set_frame_rate(8)
-  tab.store(:local, "best-times", best_times)
-  tab.visit("/?maze={maze}")
-  tab.click(css(".sizes button", showing: size))
-  wait(250ms)
-  tab
-}
+// `planted` is the game as it was at the start.
+pub data Pilot { tab: BrowserTab, planted: Game, model: Game, held: List<Text> = [] }
 
-pub fn enter_patch(maze: Int, best_times: Str? = none, has_touch: Bool = false) -> BrowserTab {
-  tab = open_title(maze, "Patch", best_times, has_touch)
-  tab.click("Enter the maze")
-  tab
-}
-
-pub fn enter_haunted(
+// Enters a maze, and plays no frame yet. At eight frames a second, each is cut to `longest_frame`,
+// so the model can keep exact step.
+pub fn Pilot.new(
   maze: Int,
   size: Acreage = :patch,
+  is_haunted: Bool = false,
   best_times: Str? = none,
   has_touch: Bool = false,
 ) -> Pilot {
-  tab = open_title(maze, size.label, best_times, has_touch)
-  tab.click("Haunted")
+  tab = open_title(
+    maze,
+    width: 360,
+    height: 400,
+    frame_rate: 8,
+    best_times: best_times,
+    has_touch: has_touch,
+  )
+  tab.click(css(".sizes button", showing: size.label))
+  wait(250ms)
+  if is_haunted { tab.click("Haunted") }
   tab.click("Enter the maze")
-  Pilot { tab, model: Game(size.width, maze, is_haunted: true) }
+  planted = Game(size.width, maze, is_haunted: is_haunted)
+  Pilot { tab, planted, model: planted }
 }
 
-pub const cell_c = cell(2, 2)
-pub const cell_d = cell(1, 2)
-
 // She finds a lantern after 2.3 seconds, and stops at the west end of the middle row, facing west.
-// A Husk is three steps behind her at 6.4 seconds, in `cell_c` at 7.1, and in `cell_d` at 7.8.
+// A Husk is three cells behind her at 6.4 seconds, two at 7.1, and one at 7.8.
 pub fn wait_by_a_lantern() -> Pilot {
-  var player = enter_haunted(21)
+  var player = Pilot(21, is_haunted: true)
   player.find_a_lantern()
   player
 }
 
-pub data Pilot { tab: BrowserTab, model: Game, held: List<Text> = [] }
+// These are behind her as she waits by that lantern.
+pub const one_cell_behind = cell(1, 2)
+pub const two_cells_behind = cell(2, 2)
+
+pub fn Pilot.start_over(edit self) {
+  @tab.click("Same maze again")
+  @model = @planted
+}
 
 pub fn Pilot.play_frame(edit self, steering: Steering) -> News {
   @hold_keys(steering)

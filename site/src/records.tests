@@ -1,9 +1,8 @@
 import random
 import test_tabs { BrowserTab, css, open_tab }
 
-import ./pilot { Pilot, enter_patch }
+import ./pilot { Pilot }
 import ./rules/autopilot
-import ./rules/game { Game }
 
 with test_tabs
 
@@ -19,7 +18,7 @@ test "a stored time below zero isn't shown, and the other bests are" {
 
 test "a win takes the place of a stored time below zero, and beats nothing" {
   set_time_limit(10m)
-  var player = Pilot { tab: enter_patch(4, best_times: stored_bests), model: Game(5, 4) }
+  var player = Pilot(4, best_times: stored_bests)
   tab = player.tab
 
   // She waits in the gate's cell, so as to get out at 0:30.

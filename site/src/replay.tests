@@ -1,9 +1,9 @@
-import test_tabs { BrowserTab, css, open_blank_tab, role, wait }
+import test_tabs { BrowserTab, css, role, wait }
 
 import ./rules/game { Game, News, Steering }
 import ./rules/grid
 import ./rules/vector { Vector }
-import ./visits { color_on, enter_maze, picture }
+import ./visits { color_on, enter_maze, open_title, picture }
 
 with test_tabs
 
@@ -104,19 +104,10 @@ test "the slider's right end shows a move that was made in the last frame" {
   expect tab.texts(css(".moves")) == ["Move 1 of 1"]
 }
 
-// No frame has been played when this returns.
-fn enter_maze_12() -> BrowserTab {
-  tab = open_blank_tab()
-  tab.resize(720, 480)
-  tab.set_frame_rate(60)
-  tab.visit("/?maze=12")
-  tab.click("Enter the maze")
-  tab
-}
-
 test "if she gives up just as the clock reaches 0:02, the replay's clock gets there too" {
   set_time_limit(120s)
-  tab = enter_maze_12()
+  tab = open_title(12, frame_rate: 60)
+  tab.click("Enter the maze")
   wait(1900ms)
   while tab.texts(role(:timer)) != ["0:02"] { wait(8ms) }
   give_up(tab)
@@ -144,7 +135,8 @@ test "the replay's end shows a post or a pick-up that came after the last frame"
 
 test "a game that's given up before its first frame shows the maze as it was planted" {
   set_time_limit(120s)
-  tab = enter_maze_12()
+  tab = open_title(12, frame_rate: 60)
+  tab.click("Enter the maze")
   give_up(tab)
   expect shows_the_hedges_of(tab, Game(7, 12))
   expect tab.texts(css("dd")) == ["0:00", "0 of 3", "0", "0"] and tab.is_visible("Move 0 of 0")

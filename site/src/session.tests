@@ -1,15 +1,15 @@
-import test_tabs { BrowserTab, css, role, wait }
+import test_tabs { css, role, wait }
 
-import ./pilot { Pilot, enter_patch }
+import ./pilot { Pilot }
 import ./rules/autopilot
-import ./rules/game { Game, Steering }
+import ./rules/game { Steering }
 import ./words
 
 with test_tabs
 
 // Presses the keys that win the game, and returns the figures that the last screen should show.
-fn play_to_the_gate(tab: BrowserTab) -> List<Text> {
-  var player = Pilot { tab, model: Game(5, 4) }
+fn play_to_the_gate(edit player: Pilot) -> List<Text> {
+  tab = player.tab
   var moves = 0, surprises = 0, goals = List<Text>()
   while not player.model.is_won {
     news = player.play_frame(autopilot.steer(player.model))
@@ -37,8 +37,9 @@ fn play_to_the_gate(tab: BrowserTab) -> List<Text> {
 
 test "a whole game ends at the gate, and a quicker time becomes the record" {
   set_time_limit(5m)
-  tab = enter_patch(4, best_times: `{"seconds": {"patch": 500, "farm": 754}}`)
-  figures = play_to_the_gate(tab)
+  var player = Pilot(4, best_times: `{"seconds": {"patch": 500, "farm": 754}}`)
+  tab = player.tab
+  figures = play_to_the_gate(edit player)
   expect tab.is_visible("You’re out!") and tab.texts(css("dd")) == figures
   expect tab.is_visible("Your best time yet")
 
@@ -49,11 +50,12 @@ test "a whole game ends at the gate, and a quicker time becomes the record" {
 
 test "neither a slower time nor giving up changes the record" {
   set_time_limit(5m)
-  tab = enter_patch(4, best_times: `{"seconds": {"patch": 5}}`)
+  var player = Pilot(4, best_times: `{"seconds": {"patch": 5}}`)
+  tab = player.tab
   tab.click("Pause")
   tab.click("Give up and see the replay")
-  tab.click("Same maze again")
-  _ = play_to_the_gate(tab)
+  player.start_over()
+  _ = play_to_the_gate(edit player)
   expect tab.is_visible("You’re out!") and not tab.is_visible("Your best time yet")
   wait(1s)
   tab.click("New maze")

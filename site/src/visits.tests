@@ -7,13 +7,27 @@ import ./rules/vector { Vector }
 pub const picture = css(".first-person")
 pub const glass = css(".looking-glass canvas")
 
-// Starts on maze 3. From its gate, the way runs one cell north to a hedge, and then turns west.
-pub fn enter_maze(has_touch: Bool = false) -> BrowserTab {
+pub fn open_title(
+  maze: Int,
+  width: Int = 720,
+  height: Int = 480,
+  frame_rate: Int = 20,
+  best_times: Str? = none,
+  has_touch: Bool = false,
+) -> BrowserTab {
   tab = open_blank_tab()
   if has_touch { tab.add_touch_screen() }
-  tab.resize(720, 480)
-  tab.set_frame_rate(20)
-  tab.visit("/?maze=3")
+  tab.resize(width, height)
+  tab.set_frame_rate(frame_rate)
+  tab.store(:local, "best-times", best_times)
+  tab.visit("/?maze={maze}")
+  tab
+}
+
+// Plays two frames of maze 3. From its gate, the way runs one cell north to a hedge, and then turns
+// west. For another maze, or to keep a model in step, use a `Pilot`.
+pub fn enter_maze(has_touch: Bool = false) -> BrowserTab {
+  tab = open_title(3, has_touch: has_touch)
   tab.click("Enter the maze")
   wait(100ms)
   tab

@@ -1,6 +1,6 @@
 import test_tabs { BrowserTab, TestColor, css, role, wait }
 
-import ../pilot { Pilot, enter_patch }
+import ../pilot { Pilot }
 import ../rules/autopilot
 import ../rules/game { Game }
 import ./camera { Camera }
@@ -78,7 +78,7 @@ test "from a cell away, the padlock shows with two lanterns, and with three ther
 
   // In these mazes she comes straight at the gate with that many.
   (maze, found) = each((45, 2), (23, 3))
-  var player = Pilot { tab: enter_patch(maze), model: Game(5, maze) }
+  var player = Pilot(maze)
   while player.model.lanterns_found() != found or not is_a_cell_from_the_gate(player.model) {
     expect not player.model.is_won
     _ = player.play_frame(autopilot.steer(player.model))

@@ -1,8 +1,7 @@
 import test_tabs { TestColor }
 
-import ../pilot { Pilot, cell_d, enter_haunted, enter_patch, wait_by_a_lantern }
+import ../pilot { Pilot, one_cell_behind, wait_by_a_lantern }
 import ../rules/autopilot
-import ../rules/game { Game }
 import ../rules/grid { Cell }
 import ../rules/warden { Choice }
 import ../visits { picture }
@@ -32,21 +31,22 @@ test "awake, it reaches for her with glowing eyes, keeps quite still, and takes 
   _ = player.play_choice(Choice { turns_around: true })
   player.tab.resize(1_000, 700)
   player.stand_until(8.4)
-  (eye, elbow) = (color_of(player, cell_d, raised_eye), color_of(player, cell_d, raised_elbow))
+  (eye, elbow) =
+    (color_of(player, one_cell_behind, raised_eye), color_of(player, one_cell_behind, raised_elbow))
   expect eye.r > 240 and is_straw(elbow)
 
   player.stand_until(9.0)
-  expect color_of(player, cell_d, raised_eye) == eye
-    and color_of(player, cell_d, raised_elbow) == elbow
+  expect color_of(player, one_cell_behind, raised_eye) == eye
+    and color_of(player, one_cell_behind, raised_elbow) == elbow
 
   _ = player.play_choice(Choice { posts: true })
-  frozen = color_of(player, cell_d, raised_elbow)
+  frozen = color_of(player, one_cell_behind, raised_elbow)
   expect frozen.b > frozen.r and frozen.b > elbow.b + 40
 }
 
 test "asleep, it hangs its head and arms, and its eyes are dark" {
   set_time_limit(5m)
-  var player = enter_haunted(1)
+  var player = Pilot(1, is_haunted: true)
   while player.model.seconds < 2.35 { _ = player.play_frame(autopilot.steer(player.model)) }
   player.tab.resize(1_000, 700)
   player.stand_until(2.5)
@@ -63,7 +63,7 @@ fn colors_up(player: Pilot, cell: Cell) -> List<TestColor> {
 
 test "with a Husk just behind the hedge that she faces, the picture is as if there were none" {
   set_time_limit(5m)
-  var player = enter_haunted(77)
+  var player = Pilot(77, is_haunted: true)
   player.find_a_lantern()
   player.stand_until(5.3)
   (hidden, here) = (player.model.haunt.cells()[0], player.model.field.player.at.cell())
@@ -72,7 +72,7 @@ test "with a Husk just behind the hedge that she faces, the picture is as if the
   haunted = colors_up(player, hidden)
   player.tab.close()
 
-  player = Pilot { tab: enter_patch(77), model: Game(5, 77) }
+  player = Pilot(77)
   player.find_a_lantern()
   player.stand_until(5.3)
   expect colors_up(player, hidden) == haunted

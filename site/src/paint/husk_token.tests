@@ -1,6 +1,6 @@
 import test_tabs { BrowserTab, TestColor, css, wait }
 
-import ../pilot { cell_c, cell_d, wait_by_a_lantern }
+import ../pilot { one_cell_behind, two_cells_behind, wait_by_a_lantern }
 import ../rules/warden { Choice }
 import ../visits { color_on, picture }
 
@@ -31,13 +31,13 @@ test "the map shows a Husk while it's watched, and then marks that cell and no o
 
   _ = player.play_choice(Choice { turns_around: true })
   player.stand_until(8.5)
-  expect look_on(tab, map, cell_c) == :held and not has_trace(tab, cell_c)
+  expect look_on(tab, map, two_cells_behind) == :held and not has_trace(tab, two_cells_behind)
 
   _ = player.play_choice(Choice { turns_around: true })
   player.stand_until(9.6)
-  expect player.model.haunt.cells()[0] == cell_d
-  expect look_on(tab, map, cell_c) is none and has_trace(tab, cell_c)
-  expect look_on(tab, map, cell_d) is none and not has_trace(tab, cell_d)
+  expect player.model.haunt.cells()[0] == one_cell_behind
+  expect look_on(tab, map, two_cells_behind) is none and has_trace(tab, two_cells_behind)
+  expect look_on(tab, map, one_cell_behind) is none and not has_trace(tab, one_cell_behind)
 }
 
 test "the map shows a Husk that a scarecrow holds behind her back" {
@@ -48,7 +48,7 @@ test "the map shows a Husk that a scarecrow holds behind her back" {
   player.stand_until(7.7)
   _ = player.play_choice(Choice { posts: true, turns_around: true })
   player.stand_until(10.0)
-  expect look_on(player.tab, map, cell_c) == :held
+  expect look_on(player.tab, map, two_cells_behind) == :held
 }
 
 const replay = css(".replay canvas")
@@ -86,24 +86,31 @@ test "the replay shows each Husk as asleep, held or loose, and rings the one tha
   seek(tab, 4.35)
   expect corners.filter_map(cell => look_on(tab, replay, cell)) == [:loose, :asleep, :asleep]
   seek(tab, 8.0)
-  expect look_on(tab, replay, cell_c) == :held and look_on(tab, replay, corners[0]) is none
+  expect look_on(tab, replay, two_cells_behind) == :held
+    and look_on(tab, replay, corners[0]) is none
   seek(tab, player.model.seconds - 0.05)
-  expect look_on(tab, replay, cell_d) == :loose and not is_ringed(tab, cell_d)
+  expect look_on(tab, replay, one_cell_behind) == :loose and not is_ringed(tab, one_cell_behind)
 
   tab.press_in("Time in the replay", "end")
   wait(250ms)
-  expect player.model.haunt.cells().filter(cell => is_ringed(tab, cell)) == [cell_d]
+  expect player.model.haunt.cells().filter(cell => is_ringed(tab, cell)) == [one_cell_behind]
   expect color_on(tab, replay, 5, Vector.of_point(player.model.field.player.at)).b == 255
 }
 
-// How red the ground is in `cell_d`, which is right behind her. Her gaze reddens it.
+// How red the ground is in the cell that's right behind her. Her gaze reddens it.
 fn warmth_behind(tab: BrowserTab, canvas: Str) -> Int {
-  color_on(tab, canvas, 5, Vector.middle_of(cell_d) + Vector { x: -0.2, y: 0.15 }).r
+  color_on(tab, canvas, 5, Vector.middle_of(one_cell_behind) + Vector { x: -0.2, y: 0.15 }).r
 }
 
-// How red the north hedge of `cell_c` is in the replay, where her gaze turns it from green to gold.
+// How red the north hedge of `two_cells_behind` is in the replay, where her gaze turns it from
+// green to gold.
 fn warmth_of_hedge(tab: BrowserTab) -> Int {
-  color_on(tab, replay, 5, Vector.of_edge(cell_c.edge(:north)) + Vector { x: 0.05, y: 0.05 }).r
+  color_on(
+    tab,
+    replay,
+    5,
+    Vector.of_edge(two_cells_behind.edge(:north)) + Vector { x: 0.05, y: 0.05 },
+  ).r
 }
 
 test "the map and the replay show her mirror's gaze and the Husk that it holds, while it's up" {
@@ -115,17 +122,17 @@ test "the map and the replay show her mirror's gaze and the Husk that it holds, 
   tab.press("q")
   player.model.raise_mirror()
   player.stand_until(9.1)
-  expect look_on(tab, map, cell_c) == :held and warmth_behind(tab, map) > 200
+  expect look_on(tab, map, two_cells_behind) == :held and warmth_behind(tab, map) > 200
   expect tab.name_of(picture).ends_with("A Husk is in sight.")
   player.stand_until(9.5)
-  expect has_trace(tab, cell_c) and warmth_behind(tab, map) == 0
+  expect has_trace(tab, two_cells_behind) and warmth_behind(tab, map) == 0
 
   tab.press("escape")
   tab.click("Give up and see the replay")
   seek(tab, 9.35)
-  expect look_on(tab, replay, cell_c) == :loose
+  expect look_on(tab, replay, two_cells_behind) == :loose
   (ground, hedge) = (warmth_behind(tab, replay), warmth_of_hedge(tab))
   seek(tab, 9.15)
-  expect look_on(tab, replay, cell_c) == :held
+  expect look_on(tab, replay, two_cells_behind) == :held
   expect warmth_behind(tab, replay) > ground + 40 and warmth_of_hedge(tab) > hedge + 40
 }
