@@ -1,6 +1,6 @@
 import test_tabs { css, open_tab, role, wait }
 
-import ./visits { enter_maze, open_title, picture }
+import ./visits { enter_maze, give_up, open_title, picture }
 
 with test_tabs
 
@@ -74,8 +74,7 @@ test "every screen fits a phone, held either way, and no caption gets in a finge
   expect boxes.all(box => box.x >= 0.0 and box.x + box.width <= F64(width))
   expect boxes.all(box => boxes.count(other => other.overlaps(box)) == 1)
 
-  tab.tap("Pause")
-  tab.tap("Give up and see the replay")
+  give_up(tab, by: :finger)
   expect not tab.overflows_horizontally(css(".replay"))
   tab.tap("New maze")
 }

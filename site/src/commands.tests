@@ -1,5 +1,6 @@
 import test_tabs { BrowserTab, css, role, wait }
 
+import ./presses { Press, press_button }
 import ./visits { enter_maze, picture }
 
 with test_tabs
@@ -110,28 +111,12 @@ test "in a Latin layout, a key is still what it types" {
   expect taken_for(typed) == typed.words().list().map(key => Text(key))
 }
 
-type Press = mouse | finger | second_finger | enter
-
-fn press_button(tab: BrowserTab, label: Str, way: Press) {
-  match way {
-    :mouse => tab.click(label)
-    :finger => tab.tap(label)
-    :second_finger => {
-      tab.finger_down(css(".drag-area"), 100.0, 260.0)
-      tab.finger_down(label, 20.0, 20.0, finger: 2)
-      wait(100ms)
-      tab.finger_up(finger: 2)
-      tab.finger_up()
-    }
-    :enter => tab.press_in(label, "enter")
-  }
-}
-
 test "each command's button acts once, however it's pressed" {
   set_time_limit(10m)
-  (command, way) = (all[each(0..all.size)], Press.all[each(0..Press.all.size)])
+  (command, way) =
+    (all[each(0..all.size)], each(Press.mouse, Press.finger, Press.second_finger, Press.enter))
   tab = ready_for(command.id)
-  press_button(tab, if command.id == :mute { "Sound" } else { command.label[..] }, way)
+  press_button(tab, way, if command.id == :mute { "Sound" } else { command.label[..] })
   wait(500ms)
   expect effects(tab) == done_once(command.id)
 }

@@ -1,8 +1,10 @@
 import test_tabs { BoundingBox, BrowserTab, css, wait }
 
 import ./pilot { Pilot }
+import ./presses { Press, come_up, go_down, press_button }
 import ./rules/autopilot
 import ./rules/game { Steering }
+import ./visits { give_up }
 
 with test_tabs
 
@@ -77,38 +79,13 @@ test "one tap starts again 1.5 seconds after a catch, and she needn't wait after
   wait(1500ms)
   tab.tap("Same maze again")
   expect tab.texts(css(".progress [role=timer]")) == ["0:00"]
-  tab.tap("Pause")
-  tab.tap("Give up and see the replay")
+  give_up(tab, by: :finger)
   wait(500ms)
   tab.tap("New maze")
   expect tab.is_visible("Enter the maze")
 }
 
-type Way = finger | mouse | space | enter
-
-fn go_down(tab: BrowserTab, way: Way, target: Str, x: F64 = 10.0, y: F64 = 10.0) {
-  match way {
-    :finger => tab.finger_down(target, x, y)
-    :mouse => {
-      tab.point_at(target, x, y)
-      tab.pointer_down()
-    }
-    :space | :enter => {
-      tab.focus(target)
-      tab.key_down(way.name)
-    }
-  }
-}
-
-fn come_up(tab: BrowserTab, way: Way) {
-  match way {
-    :finger => tab.finger_up()
-    :mouse => tab.pointer_up()
-    :space | :enter => tab.key_up(way.name)
-  }
-}
-
-fn hold_on(tab: BrowserTab, way: Way, time: Duration) {
+fn hold_on(tab: BrowserTab, way: Press, time: Duration) {
   wait(time)
   if way is :space | :enter { tab.key_repeat(way.name) }
   come_up(tab, way)
@@ -122,11 +99,11 @@ fn every_button(tab: BrowserTab) -> List<Text> {
 test "no press that goes down in the second after the end leaves the replay, and the next one does" {
   set_time_limit(10m)
   (ending, way, exit) = each(
-    (Ending.caught, Way.finger, "New maze"),
-    (Ending.caught, Way.mouse, "Same maze again"),
-    (Ending.caught, Way.space, "New maze"),
-    (Ending.caught, Way.enter, "Same maze again"),
-    (Ending.won, Way.finger, "Same maze again"),
+    (Ending.caught, Press.finger, "New maze"),
+    (Ending.caught, Press.mouse, "Same maze again"),
+    (Ending.caught, Press.space, "New maze"),
+    (Ending.caught, Press.enter, "Same maze again"),
+    (Ending.won, Press.finger, "Same maze again"),
   )
   var (player, steering) = play_to_the_brink(ending)
   _ = player.play_frame(steering)
@@ -135,8 +112,7 @@ test "no press that goes down in the second after the end leaves the replay, and
   for delay in [0ms, 600ms, 390ms] {
     wait(delay)
     for button in every_button(tab) {
-      go_down(tab, way, button)
-      come_up(tab, way)
+      press_button(tab, way, button)
       expect tab.is_visible(replay)
     }
   }
@@ -145,19 +121,18 @@ test "no press that goes down in the second after the end leaves the replay, and
   hold_on(tab, way, 20ms)
   expect tab.is_visible(replay)
 
-  go_down(tab, way, exit)
-  come_up(tab, way)
+  press_button(tab, way, exit)
   expect tab.is_visible(if exit == "New maze" { "Enter the maze" } else { "Find 3 lanterns" })
 }
 
 test "nor does a press that went down before the end, however long it's held" {
   set_time_limit(10m)
-  way = Way.all[each(0..Way.all.size)]
+  way = each(Press.finger, Press.mouse, Press.space, Press.enter)
   var (player, steering) = play_to_the_brink(:caught)
   tab = player.tab
   tab.resize(412, 915)
   place = tab.bounding_box("Post scarecrow")
-  go_down(tab, way, "Post scarecrow", place.width / 2.0, place.height / 2.0)
+  go_down(tab, way, "Post scarecrow")
   _ = player.play_frame(steering)
   expect tab.bounding_box("New maze").overlaps(place)
   tab.focus("New maze")

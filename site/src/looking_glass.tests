@@ -3,7 +3,7 @@ import test_tabs { BrowserTab, TestColor, css, role, wait }
 import ./pilot { Pilot }
 import ./rules/game { Steering }
 import ./rules/vector { Vector }
-import ./visits { color_on, enter_maze, glass, hold, picture }
+import ./visits { color_on, enter_maze, give_up, glass, hold, picture }
 
 with test_tabs
 
@@ -106,8 +106,7 @@ test "a pause stops its time, Q does nothing in the dialog, and a new game has i
   // She gives up first while it's misted, and then while it's up.
   player.stand_until(13.0)
   for _ in 0..2 {
-    tab.press("escape")
-    tab.click("Give up and see the replay")
+    give_up(tab)
     expect not is_up(tab)
     tab.click("Same maze again")
     expect not is_up(tab)

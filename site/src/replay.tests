@@ -3,16 +3,11 @@ import test_tabs { BrowserTab, css, role, wait }
 import ./rules/game { Game, News, Steering }
 import ./rules/grid
 import ./rules/vector { Vector }
-import ./visits { color_on, enter_maze, open_title, picture }
+import ./visits { color_on, enter_maze, give_up, open_title, picture }
 
 with test_tabs
 
 const overhead_picture = css(".replay canvas")
-
-fn give_up(tab: BrowserTab) {
-  tab.click("Pause")
-  tab.click("Give up and see the replay")
-}
 
 // Stands still for four seconds, and then gives up. The replay is left paused at its start.
 fn open_replay() -> BrowserTab {

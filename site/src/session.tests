@@ -3,6 +3,7 @@ import test_tabs { css, role, wait }
 import ./pilot { Pilot }
 import ./rules/autopilot
 import ./rules/game { Steering }
+import ./visits
 import ./words
 
 with test_tabs
@@ -52,8 +53,7 @@ test "neither a slower time nor giving up changes the record" {
   set_time_limit(5m)
   var player = Pilot(4, best_times: `{"seconds": {"patch": 5}}`)
   tab = player.tab
-  tab.click("Pause")
-  tab.click("Give up and see the replay")
+  visits.give_up(tab)
   player.start_over()
   _ = play_to_the_gate(edit player)
   expect tab.is_visible("You’re out!") and not tab.is_visible("Your best time yet")

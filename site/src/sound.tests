@@ -1,7 +1,7 @@
 import test_tabs { BrowserTab, css, open_tab }
 
 import ./rules/geometry { Point }
-import ./visits { enter_maze }
+import ./visits { enter_maze, give_up }
 
 test "facing south, a hedge to the east is heard on the left, and a far one is quieter" {
   listener = Pose { at: Point { x: 20_000, y: 20_000 }, heading: pi }
@@ -32,8 +32,7 @@ table Screen | selector: Str | control: Str {
 fn open_screen(screen: Screen) -> BrowserTab {
   if screen == :title { return open_tab("/") }
   tab = enter_maze()
-  tab.press("escape")
-  if screen == :replay { tab.click("Give up and see the replay") }
+  if screen == :paused { tab.press("escape") } else { give_up(tab) }
   tab
 }
 

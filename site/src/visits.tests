@@ -2,6 +2,7 @@
 import test_tabs { BrowserTab, TestColor, css, open_blank_tab, wait }
 
 import ./paint/chart
+import ./presses { Press, press_button }
 import ./rules/vector { Vector }
 
 pub const picture = css(".first-person")
@@ -31,6 +32,11 @@ pub fn enter_maze(has_touch: Bool = false) -> BrowserTab {
   tab.click("Enter the maze")
   wait(100ms)
   tab
+}
+
+pub fn give_up(tab: BrowserTab, by: Press = :mouse) {
+  press_button(tab, by, "Pause")
+  press_button(tab, by, "Give up and see the replay")
 }
 
 pub fn hold(tab: BrowserTab, key: Str, time: Duration) {

@@ -2,7 +2,7 @@ import test_tabs { BrowserTab, TestColor, css, wait }
 
 import ../pilot { one_cell_behind, two_cells_behind, wait_by_a_lantern }
 import ../rules/warden { Choice }
-import ../visits { color_on, picture }
+import ../visits { color_on, give_up, picture }
 
 with test_tabs
 
@@ -127,8 +127,7 @@ test "the map and the replay show her mirror's gaze and the Husk that it holds, 
   player.stand_until(9.5)
   expect has_trace(tab, two_cells_behind) and warmth_behind(tab, map) == 0
 
-  tab.press("escape")
-  tab.click("Give up and see the replay")
+  give_up(tab)
   seek(tab, 9.35)
   expect look_on(tab, replay, two_cells_behind) == :loose
   (ground, hedge) = (warmth_behind(tab, replay), warmth_of_hedge(tab))
