@@ -1,5 +1,6 @@
 import test_tabs { css, open_tab, role, wait }
 
+import ./fit { expect_the_game_to_fit }
 import ./visits { enter_maze, give_up, open_title, picture }
 
 with test_tabs
@@ -69,10 +70,7 @@ test "every screen fits a phone, held either way, and no caption gets in a finge
   tab.tap("Post scarecrow")
   wait(100ms)
   expect tab.texts(css(".toast")) == ["Frosted corn can’t move while the scarecrow watches it."]
-
-  boxes = tab.bounding_boxes(css(".hud .glass, .toast"))
-  expect boxes.all(box => box.x >= 0.0 and box.x + box.width <= F64(width))
-  expect boxes.all(box => boxes.count(other => other.overlaps(box)) == 1)
+  expect_the_game_to_fit(tab, width, height)
 
   give_up(tab, by: :finger)
   expect not tab.overflows_horizontally(css(".replay"))

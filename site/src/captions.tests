@@ -1,5 +1,6 @@
 import test_tabs { BoundingBox, BrowserTab, css, wait }
 
+import ./fit { expect_the_game_to_fit }
 import ./pilot { Pilot }
 import ./remarks { Remark }
 import ./rules/autopilot
@@ -9,17 +10,11 @@ import ./visits { glass, picture }
 with test_tabs
 
 fn expect_a_clear_caption(tab: BrowserTab, width: Int, height: Int) {
-  tab.resize(width, height)
-  caption = tab.bounding_box(css(".toast"))
-  expect caption.x >= 0.0 and caption.x + caption.width <= F64(width)
-  expect caption.y >= 0.0 and caption.y + caption.height <= F64(height)
+  expect_the_game_to_fit(tab, width, height)
 
   // Its list would cut off whatever didn't fit.
-  expect caption.height <= tab.bounding_box(css(".toasts")).height
+  expect tab.bounding_box(css(".toast")).height <= tab.bounding_box(css(".toasts")).height
   expect not tab.overflows_horizontally(css(".toasts, .toast"))
-
-  covered = tab.bounding_boxes(css(".hud .glass")).filter(box => box.overlaps(caption))
-  expect (width, height, covered) == (width, height, [])
 }
 
 test "in a small window, neither a short caption nor the longest covers anything" {
@@ -61,16 +56,6 @@ fn expect_a_clear_mirror(tab: BrowserTab, width: Int, height: Int) -> BoundingBo
   }
 
   expect tab.bounding_box(glass).width >= 140.0 and not mirror.overlaps(middle_quarter)
-
-  boxes = tab.bounding_boxes(css(".hud .glass, .toast")) + [mirror]
-  for box in boxes {
-    expect box.x >= 0.0
-      and box.x + box.width <= across
-      and box.y >= 0.0
-      and box.y + box.height <= down
-    expect (width, height, boxes.filter(other => other.overlaps(box))) == (width, height, [box])
-  }
-
   expect not tab.overflows_horizontally(css(".hud .glass"))
   mirror
 }

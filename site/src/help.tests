@@ -1,12 +1,9 @@
 import test_tabs { BoundingBox, css, role }
 
+import ./fit { is_within, window_box }
 import ./pilot { Pilot }
 
 with test_tabs
-
-fn is_within(inner: BoundingBox, outer: BoundingBox) -> Bool {
-  inner.y >= outer.y and inner.y + inner.height <= outer.y + outer.height
-}
 
 test "on a small phone, the pause dialog opens on its heading and buttons, and scrolls to each tip" {
   set_time_limit(120s)
@@ -15,7 +12,7 @@ test "on a small phone, the pause dialog opens on its heading and buttons, and s
   tab.resize(width, height)
   tab.tap("Pause")
   dialog = tab.bounding_box(role(:dialog))
-  expect is_within(dialog, BoundingBox { x: 0.0, y: 0.0, width: F64(width), height: F64(height) })
+  expect is_within(dialog, window_box(width, height))
   expect is_within(tab.bounding_box(role(:heading, "The corn is waiting")), dialog)
   expect is_within(tab.bounding_box("Keep walking"), dialog)
 

@@ -1,5 +1,6 @@
 import test_tabs { BrowserTab, css, role, wait }
 
+import ./fit { expect_the_replay_to_fit, is_within, is_within_sideways, window_box }
 import ./rules/game { Game, News, Steering }
 import ./rules/grid
 import ./rules/vector { Vector }
@@ -176,8 +177,7 @@ test "on a phone that's on its side, the whole maze is in view" {
   tab = enter_maze()
   tab.resize(740, 360)
   give_up(tab)
-  box = tab.bounding_box(overhead_picture)
-  expect box.y >= 0.0 and box.y + box.height <= 360.0
+  expect is_within(tab.bounding_box(overhead_picture), window_box(740, 360))
 }
 
 test "in any window, the replay opens on the whole maze, and its controls fit beside or below it" {
@@ -187,14 +187,10 @@ test "in any window, the replay opens on the whole maze, and its controls fit be
   give_up(tab)
   for width in lengths {
     for height in lengths {
-      tab.resize(width, height)
+      expect_the_replay_to_fit(tab, width, height)
       maze = tab.bounding_box(overhead_picture)
-      expect maze.y >= 0.0 and maze.y + maze.height <= F64(height)
+      expect is_within(maze, window_box(width, height))
       expect maze.width == maze.height and maze.width >= F64(min(width, height)) / 2.0
-
-      boxes = tab.bounding_boxes(css(".replay :is(canvas, h1, dt, input, button, li)"))
-      expect boxes.all(box => box.x >= 0.0 and box.x + box.width <= F64(width))
-      expect boxes.all(box => boxes.count(other => other.overlaps(box)) == 1)
     }
   }
 }
@@ -209,7 +205,7 @@ test "on a small phone, the replay's controls are inside their panel, and its fi
 
   panel = tab.bounding_box(css(".transport"))
   for box in tab.bounding_boxes(css(".transport :is(button, input)")) {
-    expect box.x >= panel.x and box.x + box.width <= panel.x + panel.width
+    expect is_within_sideways(box, panel)
   }
 
   figures = tab.bounding_boxes(css(".figures > div"))

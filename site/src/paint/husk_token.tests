@@ -1,5 +1,6 @@
 import test_tabs { BrowserTab, TestColor, css, wait }
 
+import ../fit { expect_the_replay_to_fit }
 import ../pilot { one_cell_behind, two_cells_behind, wait_by_a_lantern }
 import ../rules/warden { Choice }
 import ../visits { color_on, give_up, picture }
@@ -75,10 +76,7 @@ test "the replay shows each Husk as asleep, held or loose, and rings the one tha
   expect tab.texts(css(".legend .husk"))
     == ["Husk, asleep", "Husk, held", "Husk, loose", "It caught you"]
   for (width, height) in [(320, 568), (568, 320), (740, 360), (1_000, 620)] {
-    tab.resize(width, height)
-    boxes = tab.bounding_boxes(css(".replay :is(canvas, h1, dt, input, button, li)"))
-    expect boxes.all(box => box.x >= 0.0 and box.x + box.width <= F64(width))
-    expect boxes.all(box => boxes.count(other => other.overlaps(box)) == 1)
+    expect_the_replay_to_fit(tab, width, height)
   }
 
   seek(tab, 4.25)
