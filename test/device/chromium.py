@@ -1,5 +1,4 @@
-# Drives the built site in Chromium, for what a page test can't set: zoom, fonts and keyboard layouts.
-import functools
+# Drives the built site in Chromium, for what a page test can't try, such as sound, zoom and fonts.
 import http.server
 import json
 import os
@@ -20,15 +19,19 @@ def find_chromium():
     return next((it for it in names if it and shutil.which(it)), None) or sys.exit("No Chromium.")
 
 
+# Serves the built site, and the project's test/ at /test/.
 class Files(http.server.SimpleHTTPRequestHandler):
+    def translate_path(self, path):
+        self.directory = Path(__file__).parents[2] if path.startswith("/test/") else os.environ["SITE"]
+        return super().translate_path(path)
+
     def log_message(self, *_):
         pass
 
 
 class Browser:
     def __enter__(self):
-        files = functools.partial(Files, directory=os.environ["SITE"])
-        self.server = http.server.ThreadingHTTPServer(("127.0.0.1", 0), files)
+        self.server = http.server.ThreadingHTTPServer(("127.0.0.1", 0), Files)
         threading.Thread(target=self.server.serve_forever, daemon=True).start()
 
         # Chromium takes its commands on descriptor 3 and answers on 4. It has no sandbox for root.
@@ -71,9 +74,10 @@ class Browser:
         return json.loads(message)
 
 
-# A tab at the title of maze 21, with storage of its own. Its game moves on only by `play`.
+# A tab with storage of its own, which opens at the title of maze 21 unless it's given an address.
+# A game in it, or in one of its frames, moves on only by `play`.
 class Tab:
-    def __init__(self, browser, width, height, has_touch=True, is_phone=True):
+    def __init__(self, browser, width, height, has_touch=True, is_phone=True, address="/?maze=21"):
         self.browser, self.is_phone, self.fingers = browser, is_phone, {}
         self.context = browser.call("Target.createBrowserContext")["browserContextId"]
         target = browser.call("Target.createTarget", url="about:blank", browserContextId=self.context)
@@ -83,8 +87,8 @@ class Tab:
             self.call("Page.addScriptToEvaluateOnNewDocument", source=(Path(__file__).parent / script).read_text())
         self.call("Emulation.setTouchEmulationEnabled", enabled=has_touch, maxTouchPoints=5)
         self.resize(width, height)
-        self.call("Page.navigate", url=f"http://127.0.0.1:{browser.server.server_port}/?maze=21")
-        self.wait_for("document.querySelector('.enter')")
+        self.call("Page.navigate", url=f"http://127.0.0.1:{browser.server.server_port}{address}")
+        self.wait_for("document.querySelector('main')")
         assert self.run("matchMedia('(hover: none) and (pointer: coarse)').matches") == has_touch
 
     def __enter__(self):

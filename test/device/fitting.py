@@ -34,15 +34,9 @@ def check_everywhere(tab, family, settings, script):
     assert not faults, "\n  ".join([f"{len(faults)} faults", *faults[:20]])
 
 
-# Each letter is a frame's key, where q is w with a. The route is the autopilot's, to a lantern.
 def raise_the_mirror_as_a_husk_wakes(tab):
     tab.click(".sizes button", ".haunted input", ".enter")
-    tab.play(1)
-    for letter in "wwwwwwwwwwaaaqqwwqwwwww.":
-        tab.key("keyDown" if letter in "qw" else "keyUp", "KeyW", "w")
-        tab.key("keyDown" if letter in "qa" else "keyUp", "KeyA", "a")
-        tab.play(1)
-
+    tab.run("follow(routeToALantern)")
     tab.play(20)
     tab.press("KeyQ", "q")
     assert tab.run("one('.toast').innerText").startswith("A Husk wakes in the northeast"), "no Husk has woken"

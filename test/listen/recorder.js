@@ -16,18 +16,15 @@ export function randomNumbers(seed) {
 
 class Session {
   tick = 0
-  timers = new Map()
-  lastTimer = 0
 
   constructor(seed, mostTicks) {
     this.random = randomNumbers(seed)
     this.audio = new OfflineAudioContext(2, mostTicks * tickSamples, (tickSamples * 1000) / tickMs)
   }
 
-  // This runs before the page's own script.
-  rig(page) {
+  // This runs after device/rig.js, and before the page's own script.
+  prepare(page) {
     const { audio, random } = this
-    const now = () => this.tick * tickMs
     this.page = page
     page.AudioContext = function () { return audio }
     page.Math.random = random
@@ -36,19 +33,6 @@ class Session {
       bytes.set(bytes.map(() => random() * 256))
       return array
     }
-
-    page.performance.now = now
-    Object.defineProperty(page.Event.prototype, "timeStamp", { get: now })
-    page.setTimeout = (run, ms = 0) => {
-      this.timers.set(++this.lastTimer, { run, due: now() + ms })
-      return this.lastTimer
-    }
-    page.requestAnimationFrame = run => page.setTimeout(() => run(now()), tickMs)
-    page.clearTimeout = page.cancelAnimationFrame = id => this.timers.delete(id)
-
-    // Painting would take most of the time.
-    page.CanvasRenderingContext2D.prototype.fill = () => {}
-    page.CanvasRenderingContext2D.prototype.fillRect = () => {}
   }
 
   async wait(ticks) {
@@ -58,9 +42,7 @@ class Session {
       this.runAudio()
       await reached
       this.tick++
-      for (const [id, { run, due }] of [...this.timers]) {
-        if (due <= this.tick * tickMs && this.timers.delete(id)) await settled(run)
-      }
+      await this.page.play(1)
     }
   }
 
@@ -69,38 +51,25 @@ class Session {
     else this.recording = this.audio.startRendering()
   }
 
-  find(selector) { return this.page.document.querySelector(selector) }
-
-  send(selector, kind, name, details) {
-    const event = new this.page[kind](name, { bubbles: true, cancelable: true, ...details })
-    return settled(() => this.find(selector).dispatchEvent(event))
-  }
-
-  hold(key, isDown) {
-    const code = key === " " ? "Space" : `Key${key.toUpperCase()}`
-    return this.send(this.find("dialog") ? "dialog" : "main", "KeyboardEvent", isDown ? "keydown" : "keyup", { key, code })
-  }
+  find(selector) { return this.page.one(selector) }
+  click(selector) { return this.page.click(selector) }
+  hold(key, isDown) { return this.page.hold(key, isDown) }
+  follow(route) { return this.page.follow(route, () => this.wait(1)) }
 
   async press(key) {
     await this.hold(key, true)
     await this.hold(key, false)
   }
 
-  pressButton(label) { return this.send(`[aria-label="${label}"]`, "PointerEvent", "pointerdown") }
+  pressButton(label) { return this.page.send(`[aria-label="${label}"]`, "PointerEvent", "pointerdown") }
 
   // The page hears this window's writes as it would another tab's.
   async switchInAnotherTab() {
     const heard = new Promise(done => this.page.addEventListener("storage", done, { once: true }))
     localStorage.muted = localStorage.muted !== "true"
     await heard
-    await settled(() => {})
+    await settled()
   }
-}
-
-// Does something, and lets the page finish answering it.
-function settled(act) {
-  act()
-  return scheduler.postTask(() => {})
 }
 
 // Enters a small maze and takes the steps. Returns a function that gives both ears' samples from
@@ -109,12 +78,12 @@ export async function record({ seed, mostTicks, isMuted = false, maze = 4, isHau
   localStorage.muted = isMuted
   const session = new Session(seed, mostTicks)
   const frame = Object.assign(document.createElement("iframe"), { src: `/?maze=${maze}` })
-  frame.rig = page => session.rig(page)
+  frame.prepare = page => session.prepare(page)
   await new Promise(loaded => (document.body.appendChild(frame).onload = loaded))
-  while (!session.find(".enter")) await settled(() => {})
-  await session.send(".sizes button", "MouseEvent", "click")
-  if (isHaunted) await session.send(".haunted input", "MouseEvent", "click")
-  await session.send(".enter", "MouseEvent", "click")
+  while (!session.find(".enter")) await settled()
+  await session.click(".sizes button")
+  if (isHaunted) await session.click(".haunted input")
+  await session.click(".enter")
   await steps(session).finally(() => frame.remove())
 
   session.runAudio()

@@ -1,14 +1,9 @@
 // What she hears. Times are in ticks, which are tenths of a second.
 import { randomNumbers, record } from "./recorder.js"
 
-const failures = {}
-const [share, shares] = location.hash.slice(1).split("/").map(Number)
-let dealt = 0
-
-async function test(title, body) {
-  if (dealt++ % shares !== share) return
-  failures[title] = await body().then(() => null, error => `${error}`)
-}
+// listen.py runs these, by their titles.
+export const tests = new Map()
+const test = (title, body) => tests.set(title, body)
 
 function expect(isTrue, complaint) {
   if (!isTrue) throw new Error(complaint)
@@ -22,7 +17,7 @@ const isSame = (one, other) => peak(one.map((sample, at) => sample - other[at]))
 // With this seed the night begins with a gust, and makes no other noise from tick 20 to tick 24.
 const gusty = { seed: 4, mostTicks: 40 }
 
-await test("M cuts a gust off for good, and the next post is as loud as ever", async () => {
+test("M cuts a gust off for good, and the next post is as loud as ever", async () => {
   const post = async session => {
     await session.wait(22 - session.tick)
     await session.press(" ")
@@ -60,7 +55,7 @@ async function findTheLanterns(session) {
   }
 }
 
-await test("Sound, pressed in the first note of the third lantern's chime, stops the rest", async () => {
+test("Sound, pressed in the first note of the third lantern's chime, stops the rest", async () => {
   let found
   const heard = await record({ seed: 1, mostTicks: 3000 }, async session => {
     await findTheLanterns(session)
@@ -74,38 +69,27 @@ await test("Sound, pressed in the first note of the third lantern's chime, stops
   expect(peak(heard(found + 2, found + 31)) === 0, "there's sound while it's off")
 })
 
-// Each letter is a frame's key, where q is w with a, and e is w with d. The routes are the autopilot's.
-async function follow(session, route) {
-  // The page's first frame only starts its clock.
-  await session.wait(1)
-  for (const letter of `${route}.`) {
-    await session.hold("w", "qwe".includes(letter))
-    await session.hold("a", "qa".includes(letter))
-    await session.hold("d", "ed".includes(letter))
-    await session.wait(1)
-  }
-}
-
+// This wins the Patch of maze 4.
 const winningRoute =
   "wwwwwwwwwwaaaqqwwaaaaqqqwddeewwwddddeeewwwewwwwwwwwwdddeewwewwwwwwwwewwwwwwwwqdddeewewewwww" +
   "waaaaaaaaaaaddddddddddddddddddddddeeaaaqqwaaewwwwwwaaaqqwqddeewwwaqqqwaaaqqqwddewwewwwe"
 
-await test("M in the replay cuts off the winning chime, and M in a pause brings the sound back", async () => {
+test("M in the replay cuts off the winning chime, and M in a pause brings the sound back", async () => {
   const isOn = (session, screen) => session.find(`${screen} .sound`).ariaPressed === "true"
   let off
   const heard = await record({ seed: 1, mostTicks: 230 }, async session => {
-    await follow(session, winningRoute)
+    await session.follow(winningRoute)
     expect(session.find("h1")?.textContent === "You’re out!" && isOn(session, ".replay"), "she hasn't won")
     off = session.tick
     await session.press("m")
     expect(!isOn(session, ".replay"), "the replay's button shows that it's on")
     await session.wait(30)
 
-    await session.send(".again .glass", "MouseEvent", "click")
+    await session.click(".again .glass")
     await session.pressButton("Pause")
     await session.press("m")
     expect(isOn(session, "dialog"), "the dialog's button shows that it's off")
-    await session.send("dialog .primary", "MouseEvent", "click")
+    await session.click("dialog .primary")
     await session.pressButton("Post scarecrow")
     await session.wait(2)
   })
@@ -121,7 +105,7 @@ async function recordHusk(steps) {
   const recordings = []
   for (const isHaunted of [true, false]) {
     recordings.push(await record({ seed: 1, mostTicks: 110, maze: 21, isHaunted }, async session => {
-      await follow(session, "wwwwwwwwwwaaaqqwwqwwwww")
+      await session.follow(routeToALantern)
       await steps(session)
     }))
   }
@@ -133,7 +117,7 @@ async function recordHusk(steps) {
   }
 }
 
-await test("she hears each step from its side, and a heartbeat until she looks at the Husk", async () => {
+test("she hears each step from its side, and a heartbeat until she looks at the Husk", async () => {
   const heard = await recordHusk(async session => {
     await session.wait(77 - session.tick)
     await session.press("t")
@@ -177,7 +161,7 @@ function recordRomp({ seed, isMuted, flips, flip }) {
 }
 
 for (const [way, flip] of Object.entries(switches)) {
-  await test(`by ${way}, she hears just what began since the sound was last switched on`, async () => {
+  test(`by ${way}, she hears just what began since the sound was last switched on`, async () => {
     // The shorter breaks are over before a sound could fade.
     for (const [seed, length] of [0, 1, 2, 7, 20].entries()) {
       const random = randomNumbers(seed + way.length)
@@ -198,5 +182,3 @@ for (const [way, flip] of Object.entries(switches)) {
     }
   })
 }
-
-await fetch("/", { method: "POST", body: JSON.stringify(failures) })

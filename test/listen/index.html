@@ -1,0 +1,3 @@
+<!doctype html>
+<!-- recorder.js opens the game here, in a frame. -->
+<main></main>
