@@ -40,19 +40,15 @@ def middle_of(tab, label):
     }}""")
 
 
-def place(tab):
-    return tab.run("one('.first-person').ariaLabel")
-
-
 def walk_and_raise_the_mirror(tab):
     tab.touch(thumb=(100, 500))
     tab.touch(thumb=(100, 420))
     tab.touch(finger=middle_of(tab, "Mirror"))
     tab.touch(thumb=(100, 380))
     tab.lift("finger")
-    assert place(tab).startswith("Row 5, column 3"), "she isn't at the gate"
+    assert tab.place().startswith("Row 5, column 3"), "she isn't at the gate"
     tab.play(8)
-    assert place(tab).startswith("Row 4, column 3") and tab.run("all('.stick').length"), "she has stopped"
+    assert tab.place().startswith("Row 4, column 3") and tab.run("all('.stick').length"), "she has stopped"
     assert tab.run("all('.looking-glass').length") and zoom(tab) == 1, "there's no mirror, or it zoomed"
 
 
@@ -122,7 +118,7 @@ def while_it_is_zoomed_she_can_still_steer_and_tap_the_picture(browser):
         tab.touch(thumb=(100, 300))
         tab.lift("finger")
         tab.play(8)
-        assert place(tab).startswith("Row 4, column 3") and zoom(tab) == scale, "she has stopped, or it zoomed"
+        assert tab.place().startswith("Row 4, column 3") and zoom(tab) == scale, "she has stopped, or it zoomed"
 
 
 # A laptop's touch screen takes no notice of the page's viewport tag, and nor may a phone's.

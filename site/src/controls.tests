@@ -46,3 +46,41 @@ test "a second finger doesn't take over, and an interrupted touch lets go" {
   tab.cancel_touch()
   expect tab.count(css(".stick")) == 0
 }
+
+test "opposite keys cancel out, and a key that's held with Ctrl, Alt or Meta doesn't steer" {
+  set_time_limit(120s)
+  tab = enter_maze()
+  tab.key_down("up")
+  tab.key_down("s")
+  wait(2s)
+  expect tab.name_of(picture) == at_start
+  tab.key_up("s")
+  wait(1s)
+  expect tab.name_of(picture) == at_hedge
+  tab.key_up("up")
+
+  for modifier in ["ctrl", "alt", "meta"] {
+    tab.key_down(modifier)
+    hold(tab, "a", 1s)
+    tab.key_up(modifier)
+    expect tab.name_of(picture) == at_hedge
+  }
+}
+
+test "a short drag doesn't turn her, and none turns her faster than one of 56 pixels" {
+  set_time_limit(120s)
+  tab = enter_maze()
+  for (pixels, time, facing) in [
+    (10.0, 5s, "north"),
+    (56.0, 650ms, "east"),
+    (300.0, 650ms, "south"),
+  ] {
+    tab.point_at(css(".drag-area"), 300.0, 260.0)
+    tab.pointer_down()
+    tab.point_at(css(".drag-area"), 300.0 + pixels, 260.0)
+    wait(time)
+    tab.pointer_up()
+    wait(300ms)
+    expect tab.name_of(picture).starts_with("Row 7, column 4, facing {facing}")
+  }
+}

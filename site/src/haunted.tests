@@ -60,3 +60,17 @@ test "the pause dialog teaches her about Husks, but only in a haunted game" {
     expect tab.has_text(role(:dialog), lesson) == is_haunted
   }
 }
+
+test "Space with Shift down posts nothing, and a refusal replaces the caption of a waking at once" {
+  set_time_limit(5m)
+  var player = Pilot(21, is_haunted: true)
+  tab = player.tab
+  tab.press("shift+space")
+  expect tab.count(css(".hud .scarecrow.on")) == 2
+
+  player.find_a_lantern()
+  player.stand_until(4.3)
+  expect tab.texts(css(".toast"))[0].starts_with("A Husk wakes in the northeast")
+  tab.press("f")
+  expect tab.texts(css(".toast")) == ["There’s no scarecrow within reach."]
+}

@@ -179,3 +179,20 @@ test "the map doesn't give away a hedge that has gone behind her back" {
     return
   }
 }
+
+test "a hedge that she saw at the start is faint on the map at 0:20, and gone at 0:26" {
+  set_time_limit(5m)
+  tab = enter_maze()
+  tab.press("t")
+  tab.set_frame_rate(10)
+  wait(20s)
+  expect tab.texts(role(:timer)) == ["0:20"] and 30 < on_map(tab, 3.5, 5.0).a < 70
+  wait(6s)
+  expect tab.texts(role(:timer)) == ["0:26"] and on_map(tab, 3.5, 5.0).a == 0
+}
+
+test "a right click on Post scarecrow posts nothing" {
+  tab = enter_maze()
+  tab.right_click("Post scarecrow")
+  expect carried(tab) == 2
+}

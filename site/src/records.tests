@@ -3,6 +3,7 @@ import test_tabs { BrowserTab, css, open_tab }
 
 import ./pilot { Pilot }
 import ./rules/autopilot
+import ./visits { open_title, picture }
 
 with test_tabs
 
@@ -65,4 +66,25 @@ test "whatever times are stored, the title shows just those of zero or more" {
       expect_the_bests(tab, List.filled_by(3, _ => dice.below(2 * limit + 1) - limit))
     }
   }
+}
+
+test "a stored time of zero is a best, and each kind of game shows just its own" {
+  tab = open_title(
+    3,
+    best_times: `{"seconds": {"patch": 0, "haunted-patch": -5, "haunted-field": 75}}`,
+  )
+  expect sizes(tab) == ["Patch 5 × 5 Best 0:00", "Field 7 × 7", "Farm 11 × 11"]
+  tab.click("Haunted")
+  expect sizes(tab) == ["Patch 5 × 5", "Field 7 × 7 Best 1:15", "Farm 11 × 11"]
+}
+
+test "if the stored text is nonsense there are no bests, and a game starts as usual" {
+  tab = open_title(3, best_times: "nonsense")
+  for _ in 0..2 {
+    expect sizes(tab) == ["Patch 5 × 5", "Field 7 × 7", "Farm 11 × 11"]
+    tab.click("Haunted")
+  }
+
+  tab.click("Enter the maze")
+  expect tab.name_of(picture).starts_with("Row 7, column 4, facing north")
 }

@@ -227,3 +227,22 @@ test "a second game starts afresh, with a replay of its own" {
   tab.click("New maze")
   expect tab.is_visible("Enter the maze")
 }
+
+test "a replay plays from its start at once, at 2× or else the speed that she last chose" {
+  set_time_limit(120s)
+  tab = enter_maze()
+  wait(4400ms)
+  give_up(tab)
+  expect tab.texts(css(".speeds [aria-pressed=true]")) == ["2×"]
+  wait(1250ms)
+  expect tab.texts(role(:timer)) == ["0:02"]
+
+  tab.click("4×")
+  tab.click("Same maze again")
+  wait(6500ms)
+  give_up(tab)
+  expect tab.texts(role(:timer)) == ["0:00"]
+  expect tab.texts(css(".speeds [aria-pressed=true]")) == ["4×"]
+  wait(1100ms)
+  expect tab.texts(role(:timer)) == ["0:04"]
+}

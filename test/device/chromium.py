@@ -132,6 +132,10 @@ class Tab:
     def play(self, frames):
         self.run(f"play({frames})")
 
+    # Where she is, in the words that a screen reader gets.
+    def place(self):
+        return self.run("one('.first-person').ariaLabel")
+
     def key(self, kind, code, key):
         self.call("Input.dispatchKeyEvent", type=kind, code=code, key=key)
 
