@@ -1,6 +1,5 @@
 // A first-person maze that rearranges itself wherever nobody is looking.
-import widgets/toasts
-
+import ./captions { Captions }
 import ./commands
 import ./controls { DragArea }
 import ./exit { Exit }
@@ -42,12 +41,7 @@ view Page() {
   if session.phase == :walking {
     <meta name="viewport" content="width=device-width, initial-scale=1, maximum-scale=1"/>
   }
-  <main
-    class="dark"
-    class.walking={session.phase == :walking}
-    on.keydown={press_key(event)}
-    on.keyup={controls.release_key(event)}
-  >
+  <main class="dark" on.keydown={press_key(event)} on.keyup={controls.release_key(event)}>
     <FirstPerson/>
     match session.phase {
       :title => <Title/>
@@ -58,6 +52,6 @@ view Page() {
       }
     }
     if session.phase == :paused { <PauseDialog/> }
-    <toasts.ToastList/>
+    <Captions is_walking={session.phase == :walking}/>
   </main>
 }
