@@ -21,7 +21,7 @@ def the_first_waking_and_the_mirror_cover_nothing(browser, family, has_touch):
 
 
 def nothing_covers_anything_whatever_the_game_says(browser, family, has_touch):
-    captions = texts_in("remarks.stet", r'\| :\w+ +\| "(.*)"') + texts_in("session.stet", r'toasts.show\("(.*)"')
+    captions = texts_in("remarks.stet", r'\| :\w+ +\| "(.*)"')
     goals = [it.replace("{lanterns_lost}", "3") for it in texts_in("words.stet", r'=> "(.*)"')]
     assert len(captions) >= 16 and len(goals) >= 3, "the game's words have moved"
     with Tab(browser, 568, 320, has_touch, is_phone=False) as tab:

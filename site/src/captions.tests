@@ -2,7 +2,6 @@ import test_tabs { BoundingBox, BrowserTab, css, wait }
 
 import ./fit { expect_the_game_to_fit }
 import ./pilot { Pilot }
-import ./remarks { Remark }
 import ./rules/autopilot
 import ./rules/game { Steering }
 import ./visits { glass, picture }
@@ -90,8 +89,10 @@ fn try_every_caption(has_touch: Bool) {
   tab = player.tab
   var tried = Set.of([try_every_window(tab, mirrors)])
 
-  // She backs into the gate, and on her way round this maze then hears all but the frost's remark.
-  while tried.size < Remark.all.count(it => not it.text.contains("Husk")) - 1 {
+  // She backs into the gate, and on her way round this maze then hears all of these.
+  on_the_way =
+    Remark.all.filter(it => it.kind != :refusal and it != :frost and not it.text.contains("Husk"))
+  while not on_the_way.all(it => tried.has(it.text)) {
     expect not player.model.is_won
     is_starting = player.model.seconds < 0.15
     _ = player.play_frame(
@@ -110,7 +111,7 @@ fn try_every_caption(has_touch: Bool) {
   // In this haunted maze she hears all the rest before she's caught.
   tab.close()
   player = Pilot(211, is_haunted: true, has_touch: has_touch)
-  while tried.size < Remark.all.size + 2 {
+  while tried.size < Remark.all.size {
     expect not player.model.is_over()
     _ = player.play_frame(autopilot.steer(player.model))
     if player.tab.texts(css(".toast")).any(text => not tried.has(text)) {
@@ -118,7 +119,7 @@ fn try_every_caption(has_touch: Bool) {
     }
   }
 
-  expect Remark.all.all(remark => tried.has(remark.text)) and tried.size == Remark.all.size + 2
+  expect Remark.all.all(remark => tried.has(remark.text)) and tried.size == Remark.all.size
 }
 
 test "with a mouse, every caption shows whole and covers nothing, in any window" {

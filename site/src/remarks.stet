@@ -1,7 +1,8 @@
 // What the game says as she goes. It teaches each trick at the moment when she could use it.
 import ./rules/game { Game, News }
 
-pub type Kind = alarm | event | tip
+// A refusal answers a press, at once and every time. The `Narrator` chooses among the others.
+pub type Kind = alarm | event | tip | refusal
 
 // The first that fits is said. The tips come last, so that no event that was held back cuts one
 // off.
@@ -20,6 +21,8 @@ pub table Remark | kind: Kind | text: Str {
   dead_end       | :tip       | "A dead end. Turn your back for a moment, and it may open."
   hedge_gone     | :tip       | "Wasn’t there a hedge there before?"
   hedge_grown    | :tip       | "That way used to be open. Walk backward to keep a path in sight."
+  none_carried   | :refusal   | "Both scarecrows are posted. Walk up to one to take it back."
+  none_in_reach  | :refusal   | "There’s no scarecrow within reach."
 }
 
 const seconds_to_read = 3.0
@@ -65,5 +68,6 @@ fn fits(remark: Remark, state: Game, news: News) -> Bool {
     :hedge_gone => news.surprises.any(edge => not plan.is_hedge(edge))
     :hedge_grown => news.surprises.any(edge => plan.is_hedge(edge))
     :frost => not state.field.scarecrows.is_empty()
+    :none_carried | :none_in_reach => false
   }
 }

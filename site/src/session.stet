@@ -1,12 +1,11 @@
 // Which screen is showing, and what the page does as a game goes on.
 import router
-import widgets/toasts
 
+import ./captions
 import ./controls
 import ./current
 import ./dread { Dread }
 import ./records
-import ./remarks { Narrator }
 import ./rules/game { News }
 import ./rules/grid { Width }
 import ./sound
@@ -24,7 +23,6 @@ pub var acreage = Acreage.field
 pub var is_haunted = false
 pub var is_record = false
 pub var warning = Dread {}
-var narrator = Narrator {}
 
 // An address such as /?maze=12 chooses the first maze, so that two people can try the same one.
 var seed = router.query("maze")?.to_int() else new_seed()
@@ -55,7 +53,7 @@ pub fn start() {
   current.start(@acreage.width, @seed, @is_haunted)
   @is_record = false
   @warning = Dread {}
-  @narrator = Narrator {}
+  captions.start_afresh()
   sound.wake()
   switch_to(:walking)
 }
@@ -118,7 +116,7 @@ fn announce(news: News) {
   for cell in news.footsteps { sound.footstep(state.field.player, cell) }
   if @warning.feel(state.haunt.is_stalking(state.field), state.seconds) { sound.heartbeat() }
   if news.found_lantern { sound.chime(state.lanterns_found()) }
-  if @narrator.remark(state, news) is some(remark) { toasts.show(remark.text) }
+  captions.narrate(state, news)
 }
 
 fn win() {
@@ -131,17 +129,9 @@ pub fn turn_around() { current.turn_around() }
 pub fn raise_mirror() { current.raise_mirror() }
 
 pub fn post_scarecrow() {
-  if current.post_scarecrow() {
-    sound.plant()
-  } else {
-    toasts.show("Both scarecrows are posted. Walk up to one to take it back.")
-  }
+  if current.post_scarecrow() { sound.plant() } else { captions.show(:none_carried) }
 }
 
 pub fn pick_up_scarecrow() {
-  if current.pick_up_scarecrow() {
-    sound.uproot()
-  } else {
-    toasts.show("There’s no scarecrow within reach.")
-  }
+  if current.pick_up_scarecrow() { sound.uproot() } else { captions.show(:none_in_reach) }
 }
