@@ -12,6 +12,7 @@ import ./rules/haunt { Haunt }
 import ./rules/maze { Maze }
 import ./rules/outing { Outing }
 import ./session
+import ./sound
 import ./title { Title }
 
 // Whatever a handler or a task does, a hedge or a Husk moves only in a frame of the session's game.
@@ -30,6 +31,12 @@ claim never uses Exit except [Replay]
 
 // So she leaves a replay only by an Exit, which ignores a press that was meant for the game.
 claim never uses session.leave except [Exit]
+
+task night_noises {
+  run while session.phase == :walking
+
+  await sound.play_the_night()
+}
 
 fn press_key(event: KeyEvent) {
   if session.phase == :walking { controls.hold_key(event) }

@@ -2,6 +2,7 @@
 import widgets/dialog
 import widgets/shortcuts
 
+import ./choices
 import ./commands { SoundButton }
 import ./session
 
@@ -36,7 +37,7 @@ pub view PauseDialog() {
         " for two seconds, to see what’s behind you and hold it still. It’s then misted for five."
       </li>
       <li><b>"Follow the sparks"</b> " over the corn. They rise from the lost lanterns."</li>
-      if session.is_haunted {
+      if choices.is_haunted {
         <li>
           <b>"Look at a Husk"</b>
           " to hold it, and walk backward to get away. Post a scarecrow facing it, and you can turn your back."

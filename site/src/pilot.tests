@@ -1,11 +1,11 @@
 // Plays a game on the page by its keys, and keeps a model of that game in step.
 import test_tabs { BrowserTab, css, wait }
 
+import ./choices { Acreage }
 import ./rules/autopilot
 import ./rules/game { Game, News, Steering }
 import ./rules/sketches { cell }
 import ./rules/warden { Choice }
-import ./session { Acreage }
 import ./visits { open_title }
 
 // `planted` is the game as it was at the start.

@@ -88,3 +88,10 @@ test "if the stored text is nonsense there are no bests, and a game starts as us
   tab.click("Enter the maze")
   expect tab.name_of(picture).starts_with("Row 7, column 4, facing north")
 }
+
+test "a stored time has to be a whole number, unless it's below zero" {
+  read = ["75.0", "1e2", "-0", "-2.5", "75.5", "1e19"].map(
+    time => read_times("\{\"seconds\": \{\"patch\": {time}, \"farm\": 9}}")?.seconds.values()
+  )
+  expect read == [some([75, 9]), some([100, 9]), some([0, 9]), some([9]), none, none]
+}

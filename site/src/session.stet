@@ -1,31 +1,18 @@
 // Which screen is showing, and what the page does as a game goes on.
-import router
-
 import ./captions
+import ./choices
 import ./controls
 import ./current
 import ./dread { Dread }
 import ./records
 import ./rules/game { News }
-import ./rules/grid { Width }
 import ./sound
-
-pub table Acreage | label: Str | width: Width {
-  patch           | "Patch"    | 5
-  field           | "Field"    | 7
-  farm            | "Farm"     | 11
-}
 
 pub type Phase = title | walking | paused | replay
 
 pub var phase = Phase.title
-pub var acreage = Acreage.field
-pub var is_haunted = false
 pub var is_record = false
 pub var warning = Dread {}
-
-// An address such as /?maze=12 chooses the first maze, so that two people can try the same one.
-var seed = router.query("maze")?.to_int() else new_seed()
 
 // However she comes to the replay, it ends just where her game did.
 tested claim if @phase == :replay {
@@ -39,18 +26,8 @@ tested claim if @phase == :replay {
     and end.haunt == state.haunt
 }
 
-fn new_seed() -> Int { Random.below(1_000_000) }
-
-pub fn choose(size: Acreage) { @acreage = size }
-pub fn set_haunted(is_on: Bool) { @is_haunted = is_on }
-
-// The name that a size's best time is kept under. Haunted games have times of their own.
-pub fn record_name(size: Acreage) -> Text {
-  if @is_haunted { "haunted-{size.name}" } else { size.name }
-}
-
 pub fn start() {
-  current.start(@acreage.width, @seed, @is_haunted)
+  current.start(choices.acreage.width, choices.seed, choices.is_haunted)
   @is_record = false
   @warning = Dread {}
   captions.start_afresh()
@@ -64,7 +41,7 @@ pub fn give_up() {
 }
 
 pub fn leave() {
-  @seed = new_seed()
+  choices.draw_a_new_maze()
   switch_to(:title)
 }
 
@@ -86,15 +63,6 @@ task pause_when_away {
   loop {
     await Window.wait_for(["blur", "visibilitychange"])
     pause()
-  }
-}
-
-task night_noises {
-  run while @phase == :walking
-
-  loop {
-    if Random.below(3) == 0 { sound.gust() } else { sound.cricket() }
-    await sleep(Duration.from_ms(600 + Random.below(1_200)))
   }
 }
 
@@ -121,7 +89,7 @@ fn announce(news: News) {
 
 fn win() {
   sound.chime(game.lantern_count + 1)
-  @is_record = records.submit(record_name(@acreage), current.outing.game.seconds)
+  @is_record = records.submit(choices.acreage, choices.is_haunted, current.outing.game.seconds)
   switch_to(:replay)
 }
 

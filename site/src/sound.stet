@@ -109,11 +109,19 @@ pub fn plant() {
 
 pub fn uproot() { hiss(700.0, Envelope { volume: 0.4, length: 0.3 }) }
 
-pub fn gust() {
+// This goes on until its task is stopped.
+pub fn play_the_night() {
+  loop {
+    if Random.below(3) == 0 { gust() } else { cricket() }
+    await sleep(Duration.from_ms(600 + Random.below(1_200)))
+  }
+}
+
+fn gust() {
   hiss(320.0, Envelope { volume: 0.12, length: 7.0, attack: 2.0, pan: anywhere() })
 }
 
-pub fn cricket() {
+fn cricket() {
   pan = anywhere()
   for chirp in 0..3 {
     tone(4_300.0, Envelope { volume: 0.008, length: 0.06, delay: F64(chirp) * 0.07, pan })

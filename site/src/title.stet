@@ -1,8 +1,9 @@
 // The first screen.
+import ./choices { Acreage }
 import ./commands { SoundButton }
 import ./help { HowToMove }
 import ./records
-import ./session { Acreage }
+import ./session
 import ./words
 
 pub view Title() {
@@ -10,7 +11,7 @@ pub view Title() {
     <h1><small>"The "</small>"Restless " <span>"Corn Maze"</span></h1>
     <div class="invitation">
       <p class="lead">
-        if session.is_haunted {
+        if choices.is_haunted {
           "Three Husks hunt whenever nobody is looking."
         } else {
           "The hedges move whenever nobody is looking."
@@ -36,10 +37,10 @@ pub view Title() {
 view SizePicker() {
   <div class="sizes" role="group" aria-label="Size of the maze">
     for size in Acreage.all {
-      <button class="glass" aria-pressed={size == session.acreage} on.click={session.choose(size)}>
+      <button class="glass" aria-pressed={size == choices.acreage} on.click={choices.choose(size)}>
         <b>{size.label}</b>
         <small>"{size.width} × {size.width}"</small>
-        if records.best(session.record_name(size)) is some(seconds) {
+        if records.best(size, choices.is_haunted) is some(seconds) {
           <small>"Best {words.clock(seconds)}"</small>
         }
       </button>
@@ -52,8 +53,8 @@ view HauntedSwitch() {
     <input
       type="checkbox"
       role="switch"
-      checked={session.is_haunted}
-      on.change={session.set_haunted(checked)}
+      checked={choices.is_haunted}
+      on.change={choices.set_haunted(checked)}
     />
     "Haunted"
   </label>
