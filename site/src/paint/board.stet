@@ -43,7 +43,7 @@ fn Board.draw_grain(self, face: Facade, strength: F64) {
 // `along` and `across` each run from 0 to 1.
 fn Board.spot(self, along: F64, across: F64) -> Vector {
   run = @to - @from
-  @from + run * along + Vector { x: -run.y, y: run.x } * ((across - 0.5) * @width / run.length())
+  @from + run * along + run.quarter_turn() * ((across - 0.5) * @width / run.length())
 }
 
 fn Board.strip(self, from: F64, to: F64) -> Shape {

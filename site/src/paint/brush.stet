@@ -2,6 +2,7 @@
 import browser
 import math { tau }
 
+import ../rules/grid { max_width }
 import ../rules/vector { Vector }
 import ./color { Color }
 
@@ -12,6 +13,10 @@ pub fn noise(seed: Int) -> F64 {
   scrambled = (F64(seed) * 0.754_877_666).floor_mod(1.0) * 977.0
   (scrambled * scrambled).floor_mod(1.0)
 }
+
+// Gives each cell, or each corner, a number of its own to seed `noise` with. It counts across the
+// corners of the widest maze, so that a place looks the same in every size.
+pub fn place_number(column: Int, row: Int) -> Int { row * (max_width + 1) + column }
 
 // Adds a line through these corners to the pen's path.
 pub fn outline(pen: Pen, corners: [Vector]) {

@@ -74,7 +74,7 @@ pub fn draw_lantern(pen: Pen, cell: Cell) {
 // From above, a scarecrow is a hat between two outstretched arms.
 pub fn draw_scarecrow(pen: Pen, pose: Pose) {
   (at, forward) = (Vector.of_point(pose.at), Vector.along(pose.heading))
-  arm = Vector { x: -forward.y, y: forward.x } * 0.24
+  arm = forward.quarter_turn() * 0.24
   line(pen, [at - arm, at + arm], 0.14, ink)
   line(pen, [at - arm, at + arm], 0.09, frost.css())
   disc(pen, at, 0.15, ink)

@@ -3,7 +3,7 @@ import browser
 
 import ../rules/grid { Corner, Edge }
 import ../rules/vector { Vector, ends_of }
-import ./brush { noise, polygon }
+import ./brush { noise, place_number, polygon }
 import ./camera { near }
 import ./color { Color, hex }
 import ./stage { Stage }
@@ -25,7 +25,7 @@ const stalk_radius = 0.2
 const back_row_depth = 4.0
 
 fn seed_of(edge: Edge) -> Int {
-  ((edge.start.row * 16 + edge.start.column) * 3 + Int(edge.run)) * 200
+  (place_number(edge.start.column, edge.start.row) * 3 + Int(edge.run)) * 200
 }
 
 // The direction from an edge to the side that `viewer` is on.

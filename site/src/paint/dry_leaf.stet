@@ -45,8 +45,6 @@ fn Leaf.line(self, across: F64) -> List<Vector> {
     (from, to) = (@root + (@bend - @root) * along, @bend + (@tip - @bend) * along)
     run = to - from
     swell = ((0.12 + 0.88 * along).pow(0.7) * pi).sin() * (0.8 + 0.35 * noise(seed + step))
-    from
-      + run * along
-      + Vector { x: -run.y, y: run.x } * (across * swell * @width / 2.0 / run.length())
+    from + run * along + run.quarter_turn() * (across * swell * @width / 2.0 / run.length())
   })
 }

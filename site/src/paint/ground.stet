@@ -4,7 +4,7 @@ import math { tau }
 
 import ../rules/grid { Cell }
 import ../rules/vector { Vector }
-import ./brush { noise, outline }
+import ./brush { noise, place_number }
 import ./camera { eye_height }
 import ./color { Color, hex }
 import ./stage { Stage, mist }
@@ -40,7 +40,7 @@ pub fn strew(stage: Stage, cell: Cell) {
   middle = Vector.middle_of(cell)
   if stage.camera.depth(middle) > 6.0 { return }
 
-  var seed = (cell.row * 16 + cell.column) * 300
+  var seed = place_number(cell.column, cell.row) * 300
   for kind in litter {
     stage.pen.begin_path()
     for _ in 0..kind.count {

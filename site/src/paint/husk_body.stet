@@ -107,7 +107,7 @@ fn trunk() -> List<Leaf> {
 // Three leaves that twist round each other, and fray out past the joint at `to`.
 fn limb(from: Vector, to: Vector, width: F64) -> List<Leaf> {
   run = to - from
-  across = at(-run.y, run.x) * (width / run.length())
+  across = run.quarter_turn() * (width / run.length())
   [(0.0, 1.3, 0.42), (0.7, 1.24, 0.62), (-0.6, 1.16, 0.84)].map(
     ((twist, length, tone)) => leaf(
       from,

@@ -8,7 +8,7 @@ import ../rules/grid { Edge }
 import ../rules/plan { Plan }
 import ../rules/vector { Vector, ends_of }
 import ../rules/watch { Watch }
-import ./brush { Pen, disc, glow, noise }
+import ./brush { Pen, disc, glow, noise, place_number }
 import ./chart
 import ./color { Color, hex }
 import ./husk_token
@@ -120,10 +120,10 @@ fn draw_leaves(pen: Pen, edge: Edge, length: F64, tint: Color) {
   pen.begin_path()
   for stalk in 0..6 {
     root = from + (to - from) * ((F64(stalk) + 0.5) / 6.0)
-    twist = noise((edge.start.row * 16 + edge.start.column) * 6 + stalk) / length
+    twist = noise(place_number(edge.start.column, edge.start.row) * 6 + stalk) / length
     for leaf in 0..5 {
       reach = Vector.along(twist + F64(leaf) * tau / 5.0) * length
-      bulge = Vector { x: -reach.y, y: reach.x } * 0.3
+      bulge = reach.quarter_turn() * 0.3
       brush.leaf(pen, root, root + reach * 0.4 + bulge, root + reach, root + reach * 0.4 - bulge)
     }
   }

@@ -3,7 +3,7 @@ import math { tau }
 
 import ../rules/grid { Cell }
 import ../rules/vector { Vector }
-import ./brush { disc, glow, noise }
+import ./brush { disc, glow, noise, place_number }
 import ./color { hex }
 import ./cutout { Layer }
 import ./stage { Stage }
@@ -16,7 +16,7 @@ const pumpkin = [
   Layer { color: 0xff9a3a, path: "M0 -11 C-3.6 -11 -3.6 .5 0 .5 C3.6 .5 3.6 -11 0 -11Z" },
 ]
 
-fn seed_of(cell: Cell) -> Int { 7_000 + (cell.row * 16 + cell.column) * 5 }
+fn seed_of(cell: Cell) -> Int { 7_000 + place_number(cell.column, cell.row) * 5 }
 
 // About a third of the cells have a pumpkin, near one of their corners.
 pub fn pumpkin_in(cell: Cell) -> Vector? {

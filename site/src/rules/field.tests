@@ -7,13 +7,8 @@ import ./sketches { cell, small_maze }
 // This opens the dead end that she starts by facing, and closes a gap that's round the corner.
 const through_dead_end = Shift { opened: cell(1, 1).edge(:north), closed: cell(0, 1).edge(:north) }
 
-pub fn staged(
-  take layout: Maze,
-  player: Pose,
-  take scarecrows: List<Pose>,
-  is_mirror_up: Bool = false,
-) -> Field {
-  Field { maze: layout, player, scarecrows, is_mirror_up }
+pub fn staged(take layout: Maze, player: Pose, take scarecrows: List<Pose>) -> Field {
+  Field { maze: layout, player, scarecrows }
 }
 
 fn Field.walk(edit self, tenths: Int) {

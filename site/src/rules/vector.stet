@@ -12,6 +12,11 @@ pub fn Vector.heading(self) -> F64 { @x.atan2(-@y) }
 pub fn Vector.dot(self, other: Vector) -> F64 { @x * other.x + @y * other.y }
 pub fn Vector.length(self) -> F64 { @dot(self).sqrt() }
 
+// It turns clockwise where y runs south or down, so east becomes south.
+pub fn Vector.quarter_turn(self) -> Vector { Vector { x: -@y, y: @x } }
+
+expect Vector { x: 2.0, y: 1.0 }.quarter_turn() == Vector { x: -1.0, y: 2.0 }
+
 pub fn Vector.of_point(point: Point) -> Vector {
   Vector { x: F64(point.x), y: F64(point.y) } / F64(cell_size)
 }
