@@ -36,10 +36,15 @@ pub view MirrorGlyph() {
 pub view HuskGlyph(look: Look, is_ringed: Bool = false) {
   <svg class="token" viewBox="-50 -50 100 100" aria-hidden="true">
     <path d={husk_token.whorl} fill={look.color}/>
-    <circle r="14" fill="#12112b"/>
-    if look != :asleep { <path d={husk_token.eyes} fill="#fff0b0"/> }
+    <circle r={husk_token.face_radius} fill={husk_token.face_color}/>
+    if look != :asleep { <path d={husk_token.eyes} fill={husk_token.eye_color}/> }
     if is_ringed {
-      <circle r="45" fill="none" stroke="#ffffff" stroke-width="7"/>
+      <circle
+        r={husk_token.ring_radius}
+        fill="none"
+        stroke={husk_token.ring_color}
+        stroke-width={husk_token.ring_width}
+      />
     }
   </svg>
 }

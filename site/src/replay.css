@@ -39,11 +39,8 @@ dd { margin: 0; font: 700 min(1.7rem, 11vw) var(--font-heading); white-space: no
 
 .legend { display: grid; grid-template-columns: 1fr 1fr; gap: 8px; margin: 0; padding: 0; font-size: .9rem }
 .legend li { display: flex; align-items: center; gap: 8px; margin: 0 }
-.legend li::before { content: ""; width: 22px; border-top: 5px solid; border-radius: 3px }
-.legend .watched::before { color: #ffcf70 }
-.legend .frozen::before { color: var(--frost) }
-.legend .vanished::before { color: #ff7aa8; border-top-style: dotted; border-radius: 0 }
-.legend .grown::before { color: #8dffb8 }
+.legend li::before { content: ""; width: 22px; border-top: 5px solid var(--tint); border-radius: 3px }
+.legend .dotted::before { border-top-style: dotted; border-radius: 0 }
 .legend .husk::before { content: none }
 .legend :global(.token) { height: 28px; margin: -3px }
 

@@ -6,7 +6,7 @@ import ./commands { SoundButton }
 import ./current
 import ./exit { Exit }
 import ./glyphs { HuskGlyph }
-import ./paint/overhead
+import ./paint/overhead { Marking }
 import ./playback
 import ./rules/game { lantern_count, longest_frame }
 import ./session
@@ -122,10 +122,12 @@ view SpeedPicker() {
 
 view Legend() {
   <ul class="legend">
-    <li class="watched">"Held by your gaze"</li>
-    <li class="frozen">"Held by a scarecrow"</li>
-    <li class="vanished">"Just vanished"</li>
-    <li class="grown">"Just grew"</li>
+    for marking in Marking.all {
+      (red, green, blue) = marking.tint.bytes()
+      <li class.dotted={marking == :vanished} style.--tint="rgb({red} {green} {blue})">
+        {marking.label}
+      </li>
+    }
     if current.outing.game.is_haunted() {
       <li class="husk"><HuskGlyph look={:asleep}/>"Husk, asleep"</li>
       <li class="husk"><HuskGlyph look={:held}/>"Husk, held"</li>

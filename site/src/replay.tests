@@ -58,6 +58,10 @@ test "the replay marks a move in its legend's colors, and shows her and the lant
   grown = color_on(tab, overhead_picture, 7, Vector.of_edge(shift.closed))
   expect vanished.r > vanished.b > vanished.g and grown.g > grown.b > grown.r
   expect color_on(tab, overhead_picture, 7, Vector { x: 3.5, y: 6.5 }).b == 255
+  for (label, tint) in [("Just vanished", "255 122 168"), ("Just grew", "141 255 184")] {
+    expect tab.attribute(css(".legend li", text: label), "style")?.contains(tint) == true
+  }
+
   for cell in model.lost_lanterns {
     expect color_on(tab, overhead_picture, 7, Vector.middle_of(cell)).r == 255
   }
@@ -67,7 +71,8 @@ test "the replay plays at the chosen speed, stops at its end, and can start over
   set_time_limit(120s)
   tab = open_replay()
   expect tab.is_visible("The corn keeps you") and tab.texts(css("dd"))[..2] == ["0:04", "0 of 3"]
-  expect tab.count(css(".legend li")) == 4
+  expect tab.texts(css(".legend li"))
+    == ["Held by your gaze", "Held by a scarecrow", "Just vanished", "Just grew"]
   tab.click("4×")
   tab.click("Play")
   wait(600ms)

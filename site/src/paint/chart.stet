@@ -14,7 +14,7 @@ import ./stage { flame, frost }
 // The space round the field, in cells.
 pub const margin = 0.4
 
-pub const ink = "#12112b"
+pub const ink: Literal = "#12112b"
 
 // Clears a square canvas, and fits the field to it.
 pub fn begin(pen: Pen, size: Vector, plan: Plan) {

@@ -16,6 +16,8 @@ pub fn Color.css(self, opacity: F64 = 1.0) -> Text {
   "rgba({byte(@red)},{byte(@green)},{byte(@blue)},{opacity.round_to(2)})"
 }
 
+pub fn Color.bytes(self) -> (Int, Int, Int) { (byte(@red), byte(@green), byte(@blue)) }
+
 fn byte(part: F64) -> Int { (part * 255.0 + 0.5).to_int_clamped(0, 255) }
 
 expect hex(0x102030).mix(hex(0x3040f0), 0.5).css(opacity: 0.25) == "rgba(32,48,144,0.25)"

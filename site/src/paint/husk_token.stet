@@ -16,11 +16,17 @@ pub table Look | color: Literal {
   loose        | "#ff3b24"
 }
 
-// These are SVG paths, in hundredths of a cell.
+// The legend's `HuskGlyph` is drawn from these too. Paths and sizes are in hundredths of a cell.
 pub const whorl: Literal =
   "M0 -38L9 -17L30 -24L19 -4L37 8L15 12L16 34L0 19L-16 34L-15 12L-37 8L-19 -4L-30 -24L-9 -17Z"
 
 pub const eyes: Literal = "M2 3L12 -6L10 5ZM-2 3L-12 -6L-10 5Z"
+pub const eye_color: Literal = "#fff0b0"
+pub const face_color: Literal = ink
+pub const face_radius = 14.0
+pub const ring_color: Literal = "#ffffff"
+pub const ring_radius = 45.0
+pub const ring_width = 7.0
 
 pub fn look_of(standing: Husk, watch: Watch) -> Look {
   if not standing.is_awake() { return :asleep }
@@ -31,9 +37,9 @@ pub fn draw(pen: Pen, cell: Cell, look: Look) {
   in_cell(pen, cell, () => {
     if look == :loose { glow(pen, Vector {}, 70.0, ember, 0.8) }
     draw_whorl(pen, look.color, ink)
-    disc(pen, Vector {}, 14.0, ink)
+    disc(pen, Vector {}, face_radius, face_color)
     if look != :asleep {
-      pen.fill_style = "#fff0b0"
+      pen.fill_style = eye_color
       pen.fill(Path2D(eyes))
     }
   })
@@ -48,9 +54,9 @@ pub fn draw_trace(pen: Pen, cell: Cell, opacity: F64) {
 pub fn draw_ring(pen: Pen, cell: Cell) {
   in_cell(pen, cell, () => {
     pen.begin_path()
-    pen.arc(0, 0, 45, 0, tau)
-    pen.line_width = 7
-    pen.stroke_style = "#ffffff"
+    pen.arc(0, 0, ring_radius, 0, tau)
+    pen.line_width = ring_width
+    pen.stroke_style = ring_color
     pen.stroke()
   })
 }

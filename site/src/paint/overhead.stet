@@ -16,9 +16,14 @@ import ./scenery
 import ./stage { flame, frost }
 
 const green = hex(0x8aa845)
-const watched = hex(0xffcf70)
-const grown = hex(0x8dffb8)
-const vanished = hex(0xff7aa8)
+
+// What a hedge's color means. The replay's legend lists these.
+pub table Marking | tint: Color   | label: Str {
+  watched         | hex(0xffcf70) | "Held by your gaze"
+  frozen          | frost         | "Held by a scarecrow"
+  vanished        | hex(0xff7aa8) | "Just vanished"
+  grown           | hex(0x8dffb8) | "Just grew"
+}
 
 // A move stays marked for this long, and her trail for that long, in the game's seconds.
 const mark_seconds = 2.5
@@ -83,7 +88,7 @@ fn draw_earth(pen: Pen, plan: Plan) {
 fn draw_marks(pen: Pen, plan: Plan, marks: Map<Edge, F64>) {
   pen.set_line_dash([0.07, 0.12])
   for edge, strength in marks {
-    tint = if plan.is_hedge(edge) { grown } else { vanished }
+    tint = if plan.is_hedge(edge) { Marking.grown.tint } else { Marking.vanished.tint }
     glow(pen, Vector.of_edge(edge), 0.75, tint, 0.5 * strength)
     chart.draw_edge(pen, edge, 0.06, tint.css(opacity: strength))
   }
@@ -97,11 +102,11 @@ fn draw_hedges(pen: Pen, frame: Frame, marks: Map<Edge, F64>) {
   frozen = field.edges_seen_by(plan, frame.scarecrows)
   for edge in grid.edges(plan.width).filter(it => plan.is_hedge(it)) {
     tint = if frozen.has(edge) {
-      frost
+      Marking.frozen.tint
     } else if in_view.has(edge) {
-      watched
+      Marking.watched.tint
     } else {
-      green.mix(grown, marks.get(edge) else 0.0)
+      green.mix(Marking.grown.tint, marks.get(edge) else 0.0)
     }
 
     draw_hedge(pen, edge, tint)
