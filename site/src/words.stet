@@ -4,7 +4,6 @@ import math { tau }
 import ./rules/field { Field }
 import ./rules/game { Game }
 import ./rules/grid { Side }
-import ./rules/watch { Watch }
 
 // What the picture shows, for someone who can't see it.
 pub fn surroundings(world: Field) -> Text {
@@ -18,7 +17,7 @@ pub fn surroundings(world: Field) -> Text {
 pub fn danger(state: Game) -> Text {
   if not state.is_haunted() { return "" }
   if state.haunt.is_stalking(state.field) { return " A Husk is near, and unwatched." }
-  in_view = Watch(state.field.maze.plan, state.field.her_views())
+  in_view = state.field.watchers().cells_watched_by(:her)
   if state.haunt.cells().any(cell => in_view.covers(cell)) { " A Husk is in sight." } else { "" }
 }
 

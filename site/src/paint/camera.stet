@@ -5,10 +5,10 @@ import ../rules/field { Pose }
 import ../rules/vector { Vector }
 
 // The picture is narrower than `field.half_view`, so nothing changes even at its very edge.
-const widest_half_view = 0.76
+const widest_half_picture = 0.76
 
-// The mirror's is 30° to each side, which is likewise narrower than what it holds.
-const mirror_half_view = pi / 6.0
+// The mirror's is 30° to each side, which is likewise narrower than `field.mirror_half_view`.
+const mirror_half_picture = pi / 6.0
 
 pub const eye_height = 0.36
 
@@ -25,15 +25,20 @@ pub data Camera {
   horizon: F64,
 }
 
-pub fn Camera.new(pose: Pose, size: Vector) -> Camera {
-  half_view = if pose.is_in_mirror { mirror_half_view } else { widest_half_view }
+pub fn Camera.new(her: Pose, size: Vector) -> Camera { aim(her, widest_half_picture, size) }
+
+pub fn Camera.in_mirror(her: Pose, size: Vector) -> Camera {
+  aim(her.reversed(), mirror_half_picture, size)
+}
+
+fn aim(pose: Pose, half_picture: F64, size: Vector) -> Camera {
   Camera {
     at: Vector.of_point(pose.at),
     heading: pose.heading,
     forward: Vector.along(pose.heading),
     right: Vector.along(pose.heading + pi / 2.0),
     size,
-    focal: max(size.x / 2.0 / half_view.tan(), size.y * 0.42),
+    focal: max(size.x / 2.0 / half_picture.tan(), size.y * 0.42),
     horizon: size.y * 0.54,
   }
 }

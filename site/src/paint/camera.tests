@@ -22,11 +22,11 @@ test "facing east, south is on the right and the ground is below the horizon" {
 }
 
 test "the mirror's picture is 60° wide, and is inside the view that it holds still" {
-  camera = Camera(facing_east.in_mirror(), Vector { x: 142.0, y: 94.0 })
+  camera = Camera.in_mirror(facing_east, Vector { x: 142.0, y: 94.0 })
   expect camera.project(camera.at + Vector.along(pi * 240.0 / 180.0)).x.is_near(0.0, 0.001)
   expect camera.project(camera.at + Vector.along(pi * 300.0 / 180.0)).x.is_near(142.0, 0.001)
 
-  wedge = facing_east.in_mirror().gaze().wedge
+  wedge = facing_east.mirror_gaze().wedge
   for arrow in [wedge.left, wedge.right] {
     expect not camera.frames(camera.at + Vector { x: F64(arrow.x), y: F64(arrow.y) }, 0.0)
   }

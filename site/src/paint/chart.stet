@@ -4,7 +4,9 @@ import browser
 import ../rules/field { Pose }
 import ../rules/grid { Cell, Edge }
 import ../rules/plan { Plan }
+import ../rules/sight { Gaze }
 import ../rules/vector { Vector, ends_of }
+import ../rules/watchers { Watchers }
 import ./brush { Pen, disc, glow, outline, polygon }
 import ./color { Color, hex }
 import ./fan
@@ -39,9 +41,14 @@ pub fn draw_edge(pen: Pen, edge: Edge, width: F64, style: Str) {
   line(pen, [from, to], width, style)
 }
 
-pub fn draw_gaze(pen: Pen, plan: Plan, pose: Pose, tint: Color) {
+pub fn draw_gazes(pen: Pen, watchers: Watchers) {
+  for gaze in watchers.gazes_of(:scarecrows) { draw_gaze(pen, watchers.plan, gaze, frost) }
+  for gaze in watchers.gazes_of(:her) { draw_gaze(pen, watchers.plan, gaze, flame) }
+}
+
+fn draw_gaze(pen: Pen, plan: Plan, gaze: Gaze, tint: Color) {
   pen.begin_path()
-  for triangle in fan.triangles(plan, pose) { outline(pen, triangle) }
+  for triangle in fan.triangles(plan, gaze) { outline(pen, triangle) }
   pen.fill_style = tint.css(opacity: 0.38)
   pen.fill()
 }

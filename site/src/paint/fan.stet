@@ -1,15 +1,14 @@
 // The ground that a gaze covers, as a fan of triangles.
-import ../rules/field { Pose }
 import ../rules/geometry { Arrow, cell_size }
 import ../rules/grid { Edge }
 import ../rules/plan { Plan }
-import ../rules/sight { look }
+import ../rules/sight { Gaze, look }
 import ../rules/vector { Vector }
 
-pub fn triangles(plan: Plan, pose: Pose) -> List<[Vector; 3]> {
+pub fn triangles(plan: Plan, gaze: Gaze) -> List<[Vector; 3]> {
   // This is the same half unit that `Point.toward` adds.
-  eye = Vector.of_point(pose.at) + Vector { x: 0.5, y: 0.5 } / F64(cell_size)
-  look(plan, pose.gaze()).beams.map(beam => [
+  eye = Vector.of_point(gaze.eye) + Vector { x: 0.5, y: 0.5 } / F64(cell_size)
+  look(plan, gaze).beams.map(beam => [
     eye,
     landing(eye, beam.wedge.left, beam.hedge),
     landing(eye, beam.wedge.right, beam.hedge),

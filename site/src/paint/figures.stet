@@ -3,7 +3,6 @@ import ../rules/field { Field }
 import ../rules/grid { Cell, Corner, Edge }
 import ../rules/husk { Husk }
 import ../rules/vector { Vector }
-import ../rules/watch { Watch }
 import ./camera { Camera }
 import ./corn { Season, Stalk }
 import ./gate
@@ -32,7 +31,7 @@ table layer(kind: Kind) -> Int {
 
 pub fn back_to_front(stage: Stage, world: Field, husks: [Husk], seen: [Edge]) -> List<Figure> {
   (camera, plan) = (stage.camera, world.maze.plan)
-  frozen = field.edges_seen_by(plan, world.scarecrows)
+  frozen = world.watchers().edges_seen_by(:scarecrows)
   frozen_corners = corners_of(frozen)
 
   var all = List<Figure>()
@@ -87,7 +86,7 @@ fn contents(stage: Stage, world: Field, husks: [Husk], cell: Cell) -> List<Figur
 
   // A Husk comes first, so that it doesn't hide a lantern in the same place.
   for standing in husks.filter(it => it.cell == cell) {
-    is_frosted = Watch(world.maze.plan, world.scarecrows).covers(cell)
+    is_frosted = world.watchers().cells_watched_by(:scarecrows).covers(cell)
     found.push(Figure { kind: :husk(standing, is_frosted), place: middle, cell })
   }
 

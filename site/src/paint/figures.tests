@@ -3,6 +3,7 @@ import random
 
 import ../rules/planting
 import ../rules/sight { look }
+import ../rules/watch { Watch }
 
 test "wherever she wanders, figures are drawn in just the cells that she watches" (seed: u32) {
   var rng = random.new(seed)
@@ -10,13 +11,13 @@ test "wherever she wanders, figures are drawn in just the cells that she watches
   for _ in 0..100 {
     if rng.chance(0.2) { world.turn(rng.float() * tau) }
     world.step(0.1)
-    plan = world.maze.plan
-    for viewer in [world.player, world.player.in_mirror()] {
-      drawn = cells_before(
-        look(plan, viewer.gaze()).edges.keys(),
-        Camera(viewer, Vector { x: 9.0, y: 6.0 }),
-      )
-      watch = Watch(plan, [viewer])
+    (plan, her, size) = (world.maze.plan, world.player, Vector { x: 9.0, y: 6.0 })
+    for (gaze, eye) in [
+      (her.gaze(), Camera(her, size)),
+      (her.mirror_gaze(), Camera.in_mirror(her, size)),
+    ] {
+      drawn = cells_before(look(plan, gaze).edges.keys(), eye)
+      watch = Watch(plan, [gaze])
       expect drawn == Set.of(grid.cells(5).filter(cell => watch.covers(cell)))
     }
   }

@@ -1,5 +1,4 @@
 // The small map, which shows each hedge as she last saw it. Only what's being watched is certain.
-import ../rules/field
 import ../rules/game { Game }
 import ../rules/grid
 import ../rules/husk { time_to_forget }
@@ -9,15 +8,14 @@ import ./brush { Pen, disc }
 import ./chart
 import ./color { hex }
 import ./husk_token
-import ./stage { flame, frost }
+import ./stage { frost }
 
 const seconds_to_fade = 25.0
 
 pub fn draw(pen: Pen, size: Vector, state: Game) {
   (world, plan) = (state.field, state.field.maze.plan)
   chart.begin(pen, size, plan)
-  for pose in world.scarecrows { chart.draw_gaze(pen, plan, pose, frost) }
-  for pose in world.her_views() { chart.draw_gaze(pen, plan, pose, flame) }
+  chart.draw_gazes(pen, world.watchers())
 
   for edge in grid.edges(plan.width) {
     if not plan.is_inner(edge) {
@@ -34,7 +32,7 @@ pub fn draw(pen: Pen, size: Vector, state: Game) {
     }
   }
 
-  for edge in field.edges_seen_by(plan, world.scarecrows) {
+  for edge in world.watchers().edges_seen_by(:scarecrows) {
     if plan.is_hedge(edge) { chart.draw_edge(pen, edge, 0.14, frost.css()) }
   }
 

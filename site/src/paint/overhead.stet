@@ -2,18 +2,16 @@
 import browser
 import math { tau }
 
-import ../rules/field
 import ../rules/film { Film, Frame, Move }
 import ../rules/grid { Edge }
 import ../rules/plan { Plan }
 import ../rules/vector { Vector, ends_of }
-import ../rules/watch { Watch }
 import ./brush { Pen, disc, glow, noise, place_number }
 import ./chart
 import ./color { Color, hex }
 import ./husk_token
 import ./scenery
-import ./stage { flame, frost }
+import ./stage { frost }
 
 const green = hex(0x8aa845)
 
@@ -34,8 +32,7 @@ pub fn draw(pen: Pen, size: Vector, recording: Film, seconds: F64) {
   plan = frame.plan.value
   chart.begin(pen, size, plan)
   draw_earth(pen, plan)
-  for pose in frame.scarecrows { chart.draw_gaze(pen, plan, pose, frost) }
-  for pose in frame.her_views() { chart.draw_gaze(pen, plan, pose, flame) }
+  chart.draw_gazes(pen, frame.watchers())
 
   walked =
     recording.frames[recording.index_at(seconds - trail_seconds)..=recording.index_at(seconds)]
@@ -53,7 +50,7 @@ pub fn draw(pen: Pen, size: Vector, recording: Film, seconds: F64) {
 
 fn draw_husks(pen: Pen, frame: Frame) {
   if frame.haunt.husks.is_empty() { return }
-  watch = Watch(frame.plan.value, frame.scarecrows + frame.her_views())
+  watch = frame.watchers().cells_watched_by(:everyone)
   for at, standing in frame.haunt.husks {
     husk_token.draw(pen, standing.cell, husk_token.look_of(standing, watch))
     if frame.haunt.catcher == at { husk_token.draw_ring(pen, standing.cell) }
@@ -98,8 +95,8 @@ fn draw_marks(pen: Pen, plan: Plan, marks: Map<Edge, F64>) {
 
 fn draw_hedges(pen: Pen, frame: Frame, marks: Map<Edge, F64>) {
   plan = frame.plan.value
-  in_view = field.edges_seen_by(plan, frame.her_views())
-  frozen = field.edges_seen_by(plan, frame.scarecrows)
+  in_view = frame.watchers().edges_seen_by(:her)
+  frozen = frame.watchers().edges_seen_by(:scarecrows)
   for edge in grid.edges(plan.width).filter(it => plan.is_hedge(it)) {
     tint = if frozen.has(edge) {
       Marking.frozen.tint

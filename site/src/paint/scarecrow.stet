@@ -101,7 +101,7 @@ pub fn draw_frost(stage: Stage, world: Field) {
   // The triangles are filled together, so that no seam shows between them.
   stage.pen.begin_path()
   for pose in world.scarecrows {
-    for triangle in fan.triangles(world.maze.plan, pose) {
+    for triangle in fan.triangles(world.maze.plan, pose.gaze()) {
       outline(stage.pen, stage.camera.project_ground(triangle))
     }
   }

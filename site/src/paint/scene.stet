@@ -32,11 +32,17 @@ pub fn draw(
   seconds: F64,
   is_in_mirror: Bool = false,
 ) {
-  viewer = if is_in_mirror { world.player.in_mirror() } else { world.player }
+  her = world.player
+  (camera, gaze) = if is_in_mirror {
+    (Camera.in_mirror(her, size), her.mirror_gaze())
+  } else {
+    (Camera(her, size), her.gaze())
+  }
+
   found = lantern_count - lost_lanterns.size
   stage = Stage {
     pen,
-    camera: Camera(viewer, size),
+    camera,
     seconds,
     lamps: lost_lanterns.map(cell => Vector.middle_of(cell)),
     own_light: 0.7 + 0.2 * F64(found),
@@ -48,7 +54,7 @@ pub fn draw(
     lantern.draw_beacon(stage, Vector.of_edge(world.maze.plan.gate()))
   }
 
-  seen = look(world.maze.plan, viewer.gaze()).edges.keys()
+  seen = look(world.maze.plan, gaze).edges.keys()
   draw_ground(stage, world, seen)
   for figure in figures.back_to_front(stage, world, husks, seen) {
     draw_figure(stage, shapes, figure, found)

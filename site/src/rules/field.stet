@@ -5,8 +5,9 @@ import ./geometry { Arrow, Point, Wedge, comes_between, separates }
 import ./grid { Edge }
 import ./maze { Maze, Shift, is_one_swap }
 import ./plan { Plan, can_walk }
-import ./sight { Gaze, can_see, look }
+import ./sight { Gaze, can_see }
 import ./walking
+import ./watchers { Watchers }
 
 pub const scarecrow_count = 2
 
@@ -19,35 +20,23 @@ const mirror_half_view = 0.575
 // She can pick up a scarecrow that's within this many cells.
 const arms_reach = 0.85
 
-// A heading is in radians, clockwise from north. One that's in the mirror has a narrower gaze.
-pub data Pose { at: Point, heading: F64, is_in_mirror: Bool = false }
+// A heading is in radians, clockwise from north.
+pub data Pose { at: Point, heading: F64 }
 
-pub fn Pose.gaze(self) -> Gaze {
-  spread = if @is_in_mirror { mirror_half_view } else { half_view }
+pub fn Pose.gaze(self) -> Gaze { @gaze_within(half_view) }
+
+// Her mirror looks straight behind her, from her own eye.
+pub fn Pose.mirror_gaze(self) -> Gaze { @reversed().gaze_within(mirror_half_view) }
+
+pub fn Pose.reversed(self) -> Pose { Pose { at: @at, heading: @heading + pi } }
+
+fn Pose.gaze_within(self, spread: F64) -> Gaze {
   (left, right) = (Arrow.along(@heading - spread), Arrow.along(@heading + spread))
   Gaze { eye: @at, wedge: Wedge { left, right } }
 }
 
-// Her mirror looks straight behind her, from her own eye.
-pub fn Pose.in_mirror(self) -> Pose { Pose { at: @at, heading: @heading + pi, is_in_mirror: true } }
-
-// All that she sees by: her eyes, and her mirror while it's up.
-pub fn views_of(player: Pose, is_mirror_up: Bool) -> List<Pose> {
-  if is_mirror_up { [player, player.in_mirror()] } else { [player] }
-}
-
-// An edge is listed once for each of them that sees it.
-pub fn edges_seen_by(plan: Plan, watchers: [Pose]) -> List<Edge> {
-  claim every pose in watchers {
-    every edge: Edge {
-      if can_see(plan, pose.gaze(), edge) { result.has(edge) }
-    }
-  }
-
-  watchers.flat_map(pose => look(plan, pose.gaze()).edges.keys())
-}
-
-// `scarecrows` has those that are posted. She carries the others, which see nothing.
+// `scarecrows` has those that are posted. She carries the others, which see nothing. A field has no
+// clock, so it knows only whether her mirror is up, and its `Game` decides when that is.
 pub type Field {
   pub readonly maze: Maze,
   pub readonly player: Pose,
@@ -73,13 +62,20 @@ pub proof fn she_is_never_shut_in(field: Field) {
   }
 }
 
-pub fn Field.her_views(self) -> List<Pose> { views_of(@player, @is_mirror_up) }
+pub fn Field.watchers(self) -> Watchers {
+  Watchers {
+    plan: @maze.plan,
+    player: @player,
+    is_mirror_up: @is_mirror_up,
+    scarecrows: @scarecrows,
+  }
+}
 
 // Whether the player, her raised mirror or a scarecrow can see any part of the edge, if the hedges
 // stand as in `plan`.
 pub spec fn is_watched(field: Field, plan: Plan, edge: Edge) -> Bool {
   can_see(plan, field.player.gaze(), edge)
-    or (field.is_mirror_up and can_see(plan, field.player.in_mirror().gaze(), edge))
+    or (field.is_mirror_up and can_see(plan, field.player.mirror_gaze(), edge))
     or any pose in field.scarecrows { can_see(plan, pose.gaze(), edge) }
 }
 
@@ -97,7 +93,7 @@ pub fn Field.watched_edges(self) -> Set<Edge> {
     if is_watched(self, @maze.plan, edge) { result.has(edge) }
   }
 
-  Set.of(edges_seen_by(@maze.plan, @her_views() + @scarecrows))
+  Set.of(@watchers().edges_seen_by(:everyone))
 }
 
 // Neither the player nor a scarecrow stands where a hedge on this edge would.
@@ -129,7 +125,7 @@ pub fn Field.shift(edit self, shift: Shift) -> Bool {
   shifted = @maze.shifted(shift) else return false
   proof sight.hidden_changes_stay_hidden(@maze.plan, shifted.plan, @player.gaze())
   if @is_mirror_up {
-    proof sight.hidden_changes_stay_hidden(@maze.plan, shifted.plan, @player.in_mirror().gaze())
+    proof sight.hidden_changes_stay_hidden(@maze.plan, shifted.plan, @player.mirror_gaze())
   }
 
   prove every pose in @scarecrows {

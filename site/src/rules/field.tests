@@ -33,7 +33,7 @@ test "a gaze reaches just over 50° to each side, whichever way its owner faces"
 test "her mirror's gaze reaches 33° to each side of straight behind her" {
   for degrees in 0..=360 {
     pose = Pose { at: Point { x: 12_345, y: 6_789 }, heading: F64(degrees) * pi / 180.0 }
-    gaze = pose.in_mirror().gaze()
+    gaze = pose.mirror_gaze()
     expect gaze.eye == pose.at and gaze.wedge.is_open()
     for (arrow, expected) in [(gaze.wedge.left, 147.05), (gaze.wedge.right, 212.95)] {
       bearing = F64(arrow.x).atan2(-F64(arrow.y)) * 180.0 / pi

@@ -5,6 +5,7 @@ import ./grid { Cell }
 import ./haunt { Haunt }
 import ./maze { Shift, is_one_swap }
 import ./plan { Plan }
+import ./watchers { Watchers }
 
 const seconds_between_frames = 0.04
 
@@ -30,7 +31,14 @@ pub spec fn Frame.shows(self, state: Game) -> Bool {
     and identical(@haunt, state.haunt)
 }
 
-pub fn Frame.her_views(self) -> List<Pose> { field.views_of(@player, @is_mirror_up) }
+pub fn Frame.watchers(self) -> Watchers {
+  Watchers {
+    plan: @plan.value,
+    player: @player,
+    is_mirror_up: @is_mirror_up,
+    scarecrows: @scarecrows,
+  }
+}
 
 pub data Move { seconds: F64, shift: Shift }
 

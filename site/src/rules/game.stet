@@ -45,6 +45,9 @@ pub data News {
   footsteps: List<Cell> = [],
 }
 
+// `mirror` keeps the time at which she raised it. The rules of sight have no clock, and go by
+// `field.is_mirror_up`, which each press and frame sets from it. Two claims below tie them
+// together.
 pub type Game {
   pub readonly field: Field,
   pub readonly lost_lanterns: List<Cell>,
@@ -243,7 +246,7 @@ pub fn Game.is_at_gate(self) -> Bool {
 }
 
 fn Game.look_about(edit self) -> List<Edge> {
-  seen = Set.of(field.edges_seen_by(@field.maze.plan, @field.her_views()))
+  seen = Set.of(@field.watchers().edges_seen_by(:her))
   surprises = @memory.take_in(@field.maze.plan, seen, @seconds)
   @noticed += surprises.size
   surprises

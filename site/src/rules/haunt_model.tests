@@ -47,9 +47,9 @@ fn Model.press_mirror(edit self) {
 }
 
 fn Model.watch(self, world: Field) -> Watch {
-  var watchers = world.scarecrows + [world.player]
-  if @is_mirror_up() { watchers.push(world.player.in_mirror()) }
-  Watch(world.maze.plan, watchers)
+  var gazes = (world.scarecrows + [world.player]).map(pose => pose.gaze())
+  if @is_mirror_up() { gazes.push(world.player.mirror_gaze()) }
+  Watch(world.maze.plan, gazes)
 }
 
 fn Model.play(edit self, world: Field, lanterns_found: Int) {

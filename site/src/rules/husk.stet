@@ -40,7 +40,7 @@ pub fn Husk.take_stock(edit self, world: Field, watch: Watch, is_called: Bool, n
   @mood = @next_mood(is_called, watch.covers(@cell), now)
   @last_watched = @next_sighting(watch, now)
   if @is_awake() and not @is_reaching {
-    @is_reaching = not Watch(world.maze.plan, world.her_views()).covers(@cell)
+    @is_reaching = not world.watchers().cells_watched_by(:her).covers(@cell)
   }
 }
 

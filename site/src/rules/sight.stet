@@ -51,6 +51,17 @@ pub fn look(plan: Plan, gaze: Gaze) -> Sight {
   sight
 }
 
+// An edge is listed once for each gaze that sees it.
+pub fn edges_in(plan: Plan, gazes: [Gaze]) -> List<Edge> {
+  claim every gaze in gazes {
+    every edge: Edge {
+      if can_see(plan, gaze, edge) { result.has(edge) }
+    }
+  }
+
+  gazes.flat_map(gaze => look(plan, gaze).edges.keys())
+}
+
 // Follows a wedge of sight across a cell, and on through each gap, which narrows it.
 fn Sight.spread(edit self, plan: Plan, cell: Cell, wedge: Wedge) {
   claim @eye == old @eye and every edge in old @edges { @edges.has(edge) }

@@ -22,7 +22,7 @@ pub data Choice {
 pub fn Warden.choose(edit self, state: Game, news: News) -> Choice {
   player = state.field.player
   here = player.at.cell()
-  in_view = Watch(state.field.maze.plan, [player])
+  in_view = Watch(state.field.maze.plan, [player.gaze()])
   unfrosted = unfrosted_in_view(state)
   if @threat is some(cell) and (in_view.covers(cell) or cell.steps_to(here) > 1) { @threat = none }
   for cell in unfrosted + news.footsteps {
@@ -53,8 +53,8 @@ fn angle_to(player: Pose, cell: Cell) -> F64 {
 
 // The cells of the awake Husks that she can see, and that no scarecrow holds.
 fn unfrosted_in_view(state: Game) -> List<Cell> {
-  plan = state.field.maze.plan
-  (in_view, frosted) = (Watch(plan, [state.field.player]), Watch(plan, state.field.scarecrows))
+  in_view = Watch(state.field.maze.plan, [state.field.player.gaze()])
+  frosted = state.field.watchers().cells_watched_by(:scarecrows)
   state.haunt.husks
     .filter(it => it.is_awake() and in_view.covers(it.cell) and not frosted.covers(it.cell))
     .map(it => it.cell)

@@ -1,14 +1,14 @@
 import math { pi, tau }
 import random
 
-import ./field { half_view }
+import ./field { Pose, half_view }
 import ./geometry { Point, cell_size, center }
 import ./planting
 import ./sight { look }
 import ./sketches { cell, small_maze }
 
 fn watched_from(eye: Point, heading: F64) -> List<Cell> {
-  watch = Watch(small_maze().plan, [Pose { at: eye, heading }])
+  watch = Watch(small_maze().plan, [Pose { at: eye, heading }.gaze()])
   grid.cells(3).filter(it => watch.covers(it))
 }
 
@@ -56,6 +56,6 @@ test "the watched cells are just those that a plain ray caster passes through" (
     }
   }
 
-  watch = Watch(layout, [pose])
+  watch = Watch(layout, [pose.gaze()])
   expect Set.of(grid.cells(7).filter(it => watch.covers(it))) == crossed
 }
