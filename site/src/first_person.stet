@@ -2,7 +2,7 @@
 import browser
 
 import ./current
-import ./paint/scene
+import ./paint/scene { Scene }
 import ./paint/stalks
 import ./paint/vignette
 import ./poster
@@ -19,12 +19,9 @@ fn animate(canvas: HTMLCanvasElement) {
   loop {
     size = surface.fit(pen, max_pixels: budget.pixels)
     if session.phase == :title {
-      scene.draw(pen, size, shapes, avenue, [], poster.lanterns, last_frame / 1000.0)
+      poster.scene_at(avenue, last_frame / 1000.0).draw(pen, size, shapes)
     } else if session.phase != :replay {
-      state = current.outing.game
-      scene.draw(
-        pen, size, shapes, state.field, state.haunt.husks, state.lost_lanterns, state.seconds,
-      )
+      Scene.of(current.outing.game).draw(pen, size, shapes)
       vignette.draw(pen, size, session.warning.redness)
     }
 

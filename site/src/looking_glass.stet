@@ -2,7 +2,7 @@
 import browser
 
 import ./current
-import ./paint/scene
+import ./paint/scene { Scene }
 import ./paint/stalks
 import ./surface
 
@@ -11,7 +11,7 @@ fn animate(canvas: HTMLCanvasElement) {
   pen = canvas.get_context("2d", alpha: false) else return
   shapes = stalks.grow_shapes()
   loop {
-    scene.draw_reflection(pen, surface.fit(pen), shapes, current.outing.game)
+    Scene.of(current.outing.game).draw_reflection(pen, surface.fit(pen), shapes)
     _ = await Window.next_frame()
   }
 }

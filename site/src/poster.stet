@@ -1,13 +1,14 @@
 // The scene behind the title: an avenue of corn, with a scarecrow and a lantern.
 import math { pi }
 
+import ./paint/scene { Scene }
 import ./rules/field { Field }
 import ./rules/grid { Cell }
 import ./rules/maze { Maze }
 import ./rules/plan { Plan }
 import ./rules/walking { longest_step }
 
-pub const lanterns = [
+const lanterns = [
   Cell { column: 3, row: 4 },
   Cell { column: 0, row: 0 },
   Cell { column: 6, row: 0 },
@@ -34,4 +35,9 @@ pub fn arrange() -> Field {
   for _ in 0..14 { world.step(longest_step) }
   world.turn(pi - 0.4)
   world
+}
+
+// `arranged` is from `arrange`.
+pub fn scene_at(arranged: Field, seconds: F64) -> Scene {
+  Scene { world: arranged, husks: [], lost_lanterns: lanterns, seconds }
 }

@@ -6,7 +6,7 @@ import ../rules/field { Field }
 import ../rules/game { Game, lantern_count }
 import ../rules/grid { Cell, Edge }
 import ../rules/husk { Husk }
-import ../rules/sight { look }
+import ../rules/sight { Gaze, look }
 import ../rules/vector { Vector }
 import ./brush { Pen }
 import ./camera { Camera }
@@ -22,60 +22,52 @@ import ./stage { Stage }
 import ./stalks { StalkShape }
 import ./scenery
 
-pub fn draw(
-  pen: Pen,
-  size: Vector,
-  shapes: [StalkShape],
-  world: Field,
-  husks: [Husk],
-  lost_lanterns: [Cell],
-  seconds: F64,
-  is_in_mirror: Bool = false,
-) {
-  her = world.player
-  (camera, gaze) = if is_in_mirror {
-    (Camera.in_mirror(her, size), her.mirror_gaze())
-  } else {
-    (Camera(her, size), her.gaze())
-  }
+// All that a picture shows.
+pub data Scene { world: read Field, husks: [Husk], lost_lanterns: [Cell], seconds: F64 }
 
-  found = lantern_count - lost_lanterns.size
+pub fn Scene.of(state: Game) -> Scene {
+  Scene {
+    world: state.field,
+    husks: state.haunt.husks,
+    lost_lanterns: state.lost_lanterns,
+    seconds: state.seconds,
+  }
+}
+
+pub fn Scene.draw(self, pen: Pen, size: Vector, shapes: [StalkShape]) {
+  her = @world.player
+  @draw_through(pen, Camera(her, size), her.gaze(), shapes)
+}
+
+// What she'd see if she turned around, with its left and right swapped.
+pub fn Scene.draw_reflection(self, pen: Pen, size: Vector, shapes: [StalkShape]) {
+  her = @world.player
+  @draw_through(pen, Camera.in_mirror(her, size), her.mirror_gaze(), shapes)
+  pen.set_transform(-1, 0, 0, 1, size.x, 0)
+  pen.draw_image(pen.canvas, 0, 0)
+  pen.reset_transform()
+}
+
+fn Scene.draw_through(self, pen: Pen, camera: Camera, gaze: Gaze, shapes: [StalkShape]) {
+  plan = @world.maze.plan
+  found = lantern_count - @lost_lanterns.size
   stage = Stage {
     pen,
     camera,
-    seconds,
-    lamps: lost_lanterns.map(cell => Vector.middle_of(cell)),
+    seconds: @seconds,
+    lamps: @lost_lanterns.map(cell => Vector.middle_of(cell)),
     own_light: 0.7 + 0.2 * F64(found),
   }
 
   sky.draw(stage)
   for lamp in stage.lamps { lantern.draw_beacon(stage, lamp) }
-  if lost_lanterns.is_empty() {
-    lantern.draw_beacon(stage, Vector.of_edge(world.maze.plan.gate()))
-  }
+  if @lost_lanterns.is_empty() { lantern.draw_beacon(stage, Vector.of_edge(plan.gate())) }
 
-  seen = look(world.maze.plan, gaze).edges.keys()
-  draw_ground(stage, world, seen)
-  for figure in figures.back_to_front(stage, world, husks, seen) {
+  seen = look(plan, gaze).edges.keys()
+  draw_ground(stage, @world, seen)
+  for figure in figures.back_to_front(stage, @world, @husks, seen) {
     draw_figure(stage, shapes, figure, found)
   }
-}
-
-// What she'd see if she turned around, with its left and right swapped.
-pub fn draw_reflection(pen: Pen, size: Vector, shapes: [StalkShape], state: Game) {
-  draw(
-    pen,
-    size,
-    shapes,
-    state.field,
-    state.haunt.husks,
-    state.lost_lanterns,
-    state.seconds,
-    is_in_mirror: true,
-  )
-  pen.set_transform(-1, 0, 0, 1, size.x, 0)
-  pen.draw_image(pen.canvas, 0, 0)
-  pen.reset_transform()
 }
 
 fn draw_ground(stage: Stage, world: Field, seen: [Edge]) {
