@@ -23,10 +23,18 @@ const arms_reach = 0.85
 // A heading is in radians, clockwise from north.
 pub data Pose { at: Point, heading: F64 }
 
-pub fn Pose.gaze(self) -> Gaze { @gaze_within(half_view) }
+pub fn Pose.gaze(self) -> Gaze {
+  claim result.eye == @at
+
+  @gaze_within(half_view)
+}
 
 // Her mirror looks straight behind her, from her own eye.
-pub fn Pose.mirror_gaze(self) -> Gaze { @reversed().gaze_within(mirror_half_view) }
+pub fn Pose.mirror_gaze(self) -> Gaze {
+  claim result.eye == @at
+
+  @reversed().gaze_within(mirror_half_view)
+}
 
 pub fn Pose.reversed(self) -> Pose { Pose { at: @at, heading: @heading + pi } }
 
